@@ -1,0 +1,18 @@
+test "a reading depends on itself alone" {
+  length = reading("length", 2.5, 0.1)
+  expect length.value == 2.5 and length.uncertainty == 0.1
+  expect length.sensitivity("length") == 1.0
+  expect length.sensitivity(each("", "len", "width")) is none
+}
+
+test "an exact number has no uncertainty" {
+  expect exact(3.0).value == 3.0 and exact(3.0).uncertainty == 0.0
+}
+
+test "a bad number is refused" {
+  bad = each(F64.nan(), F64.infinity(), -F64.infinity())
+  expect reading("x", bad, 0.1) fails :not_finite
+  expect reading("x", 1.0, bad) fails :not_finite
+  expect exact(bad) fails :not_finite
+  expect reading("x", 1.0, -0.1) fails :negative_uncertainty
+}
