@@ -3,18 +3,26 @@
 
 pub module
 
-import ./sources { Source, Term }
+part arithmetic, propagation
+
+import ./sources { Pair, Source, Term }
 
 // Why a call has no answer.
 pub type Problem =
   | not_finite  // A number that was passed in is NaN or infinite.
   | negative_uncertainty
+  | name_clash(Text)  // Two readings have this name, but differ in value or uncertainty.
+  | division_by_zero
+  | out_of_range  // A result, its uncertainty or a sensitivity doesn't fit in an F64.
 
 Problem is Shown {
   fn text(self) -> Text {
     match self {
       :not_finite => "a number is NaN or infinite"
       :negative_uncertainty => "an uncertainty is negative"
+      :name_clash(name) => "two different readings are both named \"{name}\""
+      :division_by_zero => "division by zero"
+      :out_of_range => "a result, its uncertainty or a sensitivity is out of range"
     }
   }
 }
@@ -24,7 +32,7 @@ pub type Measurement {
   pub readonly value: F64,
   // The standard uncertainty, which is the size of a typical error.
   pub readonly uncertainty: F64,
-  terms: List<Term>,
+  terms: List<Term>,  // In order of name.
 }
 
 // Returns a reading whose error is independent of all others. The name is its identity, so give

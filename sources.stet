@@ -5,3 +5,47 @@ pub data Source { name: Text, value: F64, uncertainty: F64 }
 
 // How far a result moves for each unit that one source moves.
 pub data Term { source: Frozen<Source>, sensitivity: F64 }
+
+// How far the result moves when the source is off by its standard uncertainty. It has a sign.
+pub fn Term.shift(self) -> F64 { @sensitivity * @source.uncertainty }
+
+// Returns the root of the sum of the squared shifts, which isn't finite if any of them isn't.
+pub fn combined_uncertainty(terms: [Term]) -> F64 {
+  var largest = 0.0
+  for term in terms { largest = max(largest, term.shift().abs()) }
+  if largest == 0.0 { return 0.0 }
+
+  // Dividing by the largest keeps the squares from overflowing or vanishing.
+  var squares = 0.0
+  for term in terms { squares += (term.shift() / largest).powi(2) }
+  largest * squares.sqrt()
+}
+
+// A source, with two results' sensitivities to it. That's 0 for a result that doesn't use it.
+pub data Pair { source: Frozen<Source>, left: F64, right: F64 }
+
+// Two different readings have this name.
+pub data NameClash { name: Text }
+
+// Merges two lists of terms that are in order of name, so that a shared source comes out once.
+pub fn pair_up(left: [Term], right: [Term]) -> List<Pair> {
+  var pairs = List<Pair>(), i = 0, j = 0
+  pairs.reserve(max(left.size, right.size))
+  while i < left.size or j < right.size {
+    if j == right.size or (i < left.size and left[i].source.name < right[j].source.name) {
+      pairs.push(Pair { source: left[i].source, left: left[i].sensitivity, right: 0.0 })
+      i += 1
+    } else if i == left.size or right[j].source.name < left[i].source.name {
+      pairs.push(Pair { source: right[j].source, left: 0.0, right: right[j].sensitivity })
+      j += 1
+    } else {
+      source = left[i].source
+      if source != right[j].source { fail NameClash { name: source.name } }
+      pairs.push(Pair { source, left: left[i].sensitivity, right: right[j].sensitivity })
+      i += 1
+      j += 1
+    }
+  }
+
+  pairs
+}

@@ -1,3 +1,5 @@
+import measured { exact, reading }
+
 test "a reading depends on itself alone" {
   length = reading("length", 2.5, 0.1)
   expect length.value == 2.5 and length.uncertainty == 0.1

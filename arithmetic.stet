@@ -1,0 +1,42 @@
+// Addition, subtraction, multiplication and division.
+
+part of measured
+
+// What arithmetic accepts: a measurement, or a plain number, which counts as exact.
+pub trait Operand { measurement(self) -> Measurement fails Problem uses nothing }
+
+pub Measurement is Operand {
+  fn measurement(self) -> Measurement { self }
+}
+
+pub F64 is Operand {
+  fn measurement(self) -> Measurement { exact(self) }
+}
+
+pub Int is Operand {
+  fn measurement(self) -> Measurement { exact(F64(self)) }
+}
+
+pub fn Measurement.plus(self, other: any Operand) -> Measurement fails Problem {
+  combine(self, other.measurement(), (a, b) => a + b, Slope { rise: 1.0 }, Slope { rise: 1.0 })
+}
+
+pub fn Measurement.minus(self, other: any Operand) -> Measurement fails Problem {
+  combine(self, other.measurement(), (a, b) => a - b, Slope { rise: 1.0 }, Slope { rise: -1.0 })
+}
+
+pub fn Measurement.times(self, other: any Operand) -> Measurement fails Problem {
+  factor = other.measurement()
+  combine(self, factor, (a, b) => a * b, Slope { rise: factor.value }, Slope { rise: @value })
+}
+
+pub fn Measurement.divided_by(self, other: any Operand) -> Measurement fails Problem {
+  divisor = other.measurement()
+  if divisor.value == 0.0 { fail :division_by_zero }
+
+  by_dividend = Slope { rise: 1.0, run: divisor.value }
+  by_divisor = Slope { rise: -@value / divisor.value, run: divisor.value }
+  combine(self, divisor, (a, b) => a / b, by_dividend, by_divisor)
+}
+
+pub fn Measurement.negated(self) -> Measurement fails Problem { @times(-1.0) }

@@ -1,0 +1,54 @@
+// The chain rule, which every operation goes through.
+
+part of measured
+
+// An operation's derivative with respect to one operand. It's kept as a fraction because the
+// quotient may be out of range when the sensitivities aren't, as in 1 / exp(400). A run of 0 means
+// that there's no derivative.
+type Slope { rise: F64, run: F64 = 1.0 }
+
+// Returns how far the result moves when the operand moves by `change`. If the operand doesn't move
+// then nor does the result, whatever the slope.
+fn Slope.carry(self, change: F64) -> F64 {
+  if change == 0.0 { 0.0 } else { @rise * (change / @run) }
+}
+
+// Returns `f` of two measurements, given its slopes at their values.
+fn combine(
+  left: Measurement,
+  right: Measurement,
+  f: pure fn(F64, F64) -> F64,
+  left_slope: Slope,
+  right_slope: Slope,
+) -> Measurement fails Problem {
+  value = f(left.value, right.value)
+  if not value.is_finite() { fail :out_of_range }
+
+  pairs = pair_sources(left, right)
+  terms = pairs.map(pair => Term {
+    source: pair.source,
+    sensitivity: left_slope.carry(pair.left) + right_slope.carry(pair.right),
+  })
+
+  uncertainty = sources.combined_uncertainty(terms)
+  if not uncertainty.is_finite() { fail :out_of_range }
+  if left.underflows(left_slope, uncertainty) or right.underflows(right_slope, uncertainty) {
+    fail :out_of_range
+  }
+
+  Measurement { value, uncertainty, terms }
+}
+
+fn pair_sources(left: Measurement, right: Measurement) -> List<Pair> fails Problem {
+  sources.pair_up(left.terms, right.terms) catch clash { fail :name_clash(clash.name) }
+}
+
+// Says whether the slope makes a sensitivity too small for an F64, though its source still matters
+// to a result with this uncertainty. Carrying on would understate the uncertainty.
+fn Measurement.underflows(self, slope: Slope, uncertainty: F64) -> Bool {
+  noticeable = max(uncertainty * F64.epsilon(), F64.smallest_normal())
+  @terms.any(term => {
+    slope.carry(term.sensitivity).abs() < F64.smallest_normal()
+      and slope.carry(term.shift()).abs() > noticeable
+  })
+}
