@@ -3,7 +3,7 @@
 
 pub module
 
-part arithmetic, propagation
+part arithmetic, functions, propagation
 
 import ./sources { Pair, Source, Term }
 
@@ -13,6 +13,8 @@ pub type Problem =
   | negative_uncertainty
   | name_clash(Text)  // Two readings have this name, but differ in value or uncertainty.
   | division_by_zero
+  | outside_domain(Text)  // The named function has no value there, as with the ln of -1.
+  | no_slope(Text)  // The named function has no derivative there, as with the sqrt of 0 ± 0.1.
   | out_of_range  // A result, its uncertainty or a sensitivity doesn't fit in an F64.
 
 Problem is Shown {
@@ -22,6 +24,8 @@ Problem is Shown {
       :negative_uncertainty => "an uncertainty is negative"
       :name_clash(name) => "two different readings are both named \"{name}\""
       :division_by_zero => "division by zero"
+      :outside_domain(function) => "{function} isn't defined at this value"
+      :no_slope(function) => "{function} has no slope at this value, so it can't carry an error"
       :out_of_range => "a result, its uncertainty or a sensitivity is out of range"
     }
   }

@@ -1,0 +1,108 @@
+// The elementary functions. Angles are in radians.
+
+part of measured
+
+pub fn Measurement.sqrt(self) -> Measurement fails Problem {
+  if @value < 0.0 { fail :outside_domain("sqrt") }
+  @apply("sqrt", x => x.sqrt(), one_over(2.0 * @value.sqrt()))
+}
+
+pub fn Measurement.cbrt(self) -> Measurement fails Problem {
+  @apply("cbrt", x => x.cbrt(), one_over(3.0 * @value.cbrt().powi(2)))
+}
+
+pub fn Measurement.abs(self) -> Measurement fails Problem {
+  @apply("abs", x => x.abs(), if @value == 0.0 { no_slope } else { Slope { rise: @value.sign() } })
+}
+
+pub fn Measurement.exp(self) -> Measurement fails Problem {
+  @apply("exp", x => x.exp(), Slope { rise: @value.exp() })
+}
+
+pub fn Measurement.ln(self) -> Measurement fails Problem {
+  if @value <= 0.0 { fail :outside_domain("ln") }
+  @apply("ln", x => x.ln(), one_over(@value))
+}
+
+pub fn Measurement.log2(self) -> Measurement fails Problem {
+  if @value <= 0.0 { fail :outside_domain("log2") }
+  @apply("log2", x => x.log2(), Slope { rise: 1.0 / F64(2).ln(), run: @value })
+}
+
+pub fn Measurement.log10(self) -> Measurement fails Problem {
+  if @value <= 0.0 { fail :outside_domain("log10") }
+  @apply("log10", x => x.log10(), Slope { rise: 1.0 / F64(10).ln(), run: @value })
+}
+
+pub fn Measurement.sin(self) -> Measurement fails Problem {
+  @apply("sin", x => x.sin_full_range(), Slope { rise: @value.cos_full_range() })
+}
+
+pub fn Measurement.cos(self) -> Measurement fails Problem {
+  @apply("cos", x => x.cos_full_range(), Slope { rise: -@value.sin_full_range() })
+}
+
+pub fn Measurement.tan(self) -> Measurement fails Problem {
+  @apply("tan", x => x.tan(), one_over_square(@value.cos_full_range()))
+}
+
+pub fn Measurement.asin(self) -> Measurement fails Problem {
+  if @value.abs() > 1.0 { fail :outside_domain("asin") }
+  @apply("asin", x => x.asin(), one_over(one_minus_square(@value).sqrt()))
+}
+
+pub fn Measurement.acos(self) -> Measurement fails Problem {
+  if @value.abs() > 1.0 { fail :outside_domain("acos") }
+  @apply("acos", x => x.acos(), one_over(-one_minus_square(@value).sqrt()))
+}
+
+pub fn Measurement.atan(self) -> Measurement fails Problem {
+  @apply("atan", x => x.atan(), one_over_square(@value.hypot(1.0)))
+}
+
+pub fn Measurement.sinh(self) -> Measurement fails Problem {
+  @apply("sinh", x => x.sinh(), Slope { rise: @value.cosh() })
+}
+
+pub fn Measurement.cosh(self) -> Measurement fails Problem {
+  @apply("cosh", x => x.cosh(), Slope { rise: @value.sinh() })
+}
+
+pub fn Measurement.tanh(self) -> Measurement fails Problem {
+  @apply("tanh", x => x.tanh(), one_over_square(@value.cosh()))
+}
+
+pub fn Measurement.asinh(self) -> Measurement fails Problem {
+  @apply("asinh", x => x.asinh(), one_over(@value.hypot(1.0)))
+}
+
+pub fn Measurement.acosh(self) -> Measurement fails Problem {
+  if @value < 1.0 { fail :outside_domain("acosh") }
+  @apply("acosh", x => x.acosh(), one_over((@value - 1.0).sqrt() * (@value + 1.0).sqrt()))
+}
+
+pub fn Measurement.atanh(self) -> Measurement fails Problem {
+  if @value.abs() >= 1.0 { fail :outside_domain("atanh") }
+  @apply("atanh", x => x.atanh(), one_over(one_minus_square(@value)))
+}
+
+// Returns `f` of a measurement, given its slope at the value.
+fn Measurement.apply(self, name: Str, f: pure fn(F64) -> F64, slope: Slope) -> Measurement
+    fails Problem {
+  @check_slope(name, slope)
+  combine(self, exact(0.0), (x, _) => f(x), slope, Slope { rise: 0.0 })
+}
+
+// Fails if the named function has no derivative, unless nothing moves this operand anyway.
+fn Measurement.check_slope(self, name: Str, slope: Slope) fails Problem {
+  if slope.run == 0.0 and @terms.any(term => term.sensitivity != 0.0) { fail :no_slope(name) }
+}
+
+const no_slope = Slope { rise: 1.0, run: 0.0 }
+
+fn one_over(x: F64) -> Slope { Slope { rise: 1.0, run: x } }
+
+fn one_over_square(x: F64) -> Slope { Slope { rise: 1.0 / x, run: x } }
+
+// The factors keep their digits near 1, where 1 - x * x would lose them.
+fn one_minus_square(x: F64) -> F64 { (1.0 - x) * (1.0 + x) }

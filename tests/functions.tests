@@ -1,0 +1,109 @@
+import measured { Measurement, exact, reading }
+import ./helpers { is_close }
+
+// Each function, with the open range that it's tried on.
+table Function | low: F64 | high: F64 {
+  sqrt         | 0.0      | 9.0
+  cbrt         | -9.0     | 0.0
+  abs          | -9.0     | 8.0
+  exp          | -9.0     | 9.0
+  ln           | 0.0      | 9.0
+  log2         | 0.0      | 9.0
+  log10        | 0.0      | 9.0
+  sin          | -9.0     | 9.0
+  cos          | -9.0     | 9.0
+  tan          | -3.0     | 3.0
+  asin         | -1.0     | 1.0
+  acos         | -1.0     | 1.0
+  atan         | -9.0     | 9.0
+  sinh         | -9.0     | 9.0
+  cosh         | -9.0     | 9.0
+  tanh         | -3.0     | 3.0
+  asinh        | -9.0     | 9.0
+  acosh        | 1.0      | 9.0
+  atanh        | -1.0     | 1.0
+}
+
+// Returns the function of a measurement, and of its value as a plain number.
+fn Function.apply(self, m: Measurement) -> (Measurement, F64) {
+  x = m.value
+  match self {
+    :sqrt => (m.sqrt(), x.sqrt())
+    :cbrt => (m.cbrt(), x.cbrt())
+    :abs => (m.abs(), x.abs())
+    :exp => (m.exp(), x.exp())
+    :ln => (m.ln(), x.ln())
+    :log2 => (m.log2(), x.log2())
+    :log10 => (m.log10(), x.log10())
+    :sin => (m.sin(), x.sin())
+    :cos => (m.cos(), x.cos())
+    :tan => (m.tan(), x.tan())
+    :asin => (m.asin(), x.asin())
+    :acos => (m.acos(), x.acos())
+    :atan => (m.atan(), x.atan())
+    :sinh => (m.sinh(), x.sinh())
+    :cosh => (m.cosh(), x.cosh())
+    :tanh => (m.tanh(), x.tanh())
+    :asinh => (m.asinh(), x.asinh())
+    :acosh => (m.acosh(), x.acosh())
+    :atanh => (m.atanh(), x.atanh())
+  }
+}
+
+test "each function's sensitivity matches a finite difference" {
+  f = each(Function.all)
+  for tenth in 1..10 {
+    x = f.low + (f.high - f.low) * F64(tenth) / 10.0
+    (y, plain) = f.apply(reading("x", x, 0.01))
+    slope = (f.apply(exact(x + 1e-6)).1 - f.apply(exact(x - 1e-6)).1) / 2e-6
+    tolerance = 1e-7 * slope.abs() + 1e-9
+
+    expect is_close(y.value, plain)
+    expect y.sensitivity("x") is some(found) and found.is_near(slope, tolerance)
+    expect y.uncertainty.is_near(0.01 * slope.abs(), 0.01 * tolerance)
+  }
+}
+
+test "a value outside a function's domain is refused" {
+  (f, x) = each(
+    (Function.sqrt, -1e-300),
+    (Function.ln, 0.0),
+    (Function.ln, -1.0),
+    (Function.log2, 0.0),
+    (Function.log10, 0.0),
+    (Function.asin, -1.01),
+    (Function.acos, 1.01),
+    (Function.acosh, 0.99),
+    (Function.atanh, -1.0),
+  )
+
+  expect f.apply(reading("x", x, 0.1)) fails :outside_domain(f.name)
+}
+
+test "a point with no slope takes an exact number, and no reading" {
+  (f, x) = each(
+    (Function.sqrt, 0.0),
+    (Function.cbrt, 0.0),
+    (Function.abs, 0.0),
+    (Function.asin, 1.0),
+    (Function.acos, -1.0),
+    (Function.acosh, 1.0),
+  )
+
+  m = reading("x", x, 0.1)
+  expect f.apply(m) fails :no_slope(f.name)
+  expect f.apply(exact(x)).0.uncertainty == 0.0
+  expect f.apply(m.minus(m).plus(x)).0.uncertainty == 0.0
+}
+
+test "a function that overflows fails" {
+  expect each(Function.exp, :sinh, :cosh).apply(reading("x", 800.0, 1.0)) fails :out_of_range
+}
+
+test "functions keep their slopes far from zero" {
+  huge = reading("x", 1.0, 0.01).times(1e200)
+  expect is_close(huge.atan().uncertainty, 1e-202)
+  expect is_close(huge.acosh().uncertainty, 0.01)
+  expect huge.tanh().value == 1.0 and huge.tanh().uncertainty == 0.0
+  expect huge.sin().value.abs() <= 1.0
+}
