@@ -86,6 +86,63 @@ pub fn Measurement.atanh(self) -> Measurement fails Problem {
   @apply("atanh", x => x.atanh(), one_over(one_minus_square(@value)))
 }
 
+// Raises this to a power. A negative base needs an exponent that's whole and exact.
+pub fn Measurement.pow(self, power: any Operand) -> Measurement fails Problem {
+  exponent = power.measurement()
+  if @value == 0.0 and exponent.value < 0.0 { fail :division_by_zero }
+  if @value < 0.0 and exponent.value != exponent.value.trunc() { fail :outside_domain("pow") }
+
+  by_base = slope_by_base(@value, exponent.value)
+  by_exponent = slope_by_exponent(@value, exponent.value)
+  @check_slope("pow", by_base)
+  exponent.check_slope("pow", by_exponent)
+  combine(self, exponent, (a, b) => a.pow(b), by_base, by_exponent)
+}
+
+fn slope_by_base(base: F64, exponent: F64) -> Slope {
+  if exponent == 0.0 { return Slope { rise: 0.0 } }
+  if base == 0.0 and exponent < 1.0 { return no_slope }
+
+  // Of the power and the one below it, either may be out of range when the other isn't.
+  power = base.pow(exponent)
+  if power.abs() < F64.smallest_normal() and base.abs() < 1.0 {
+    return Slope { rise: exponent * base.pow(exponent - 1.0) }
+  }
+
+  Slope { rise: exponent * power, run: base }
+}
+
+fn slope_by_exponent(base: F64, exponent: F64) -> Slope {
+  if base > 0.0 { return Slope { rise: base.pow(exponent) * base.ln() } }
+  if base == 0.0 and exponent > 0.0 { Slope { rise: 0.0 } } else { no_slope }
+}
+
+// Returns the distance of the point (self, other) from the origin.
+pub fn Measurement.hypot(self, other: any Operand) -> Measurement fails Problem {
+  y = other.measurement()
+  distance = @value.hypot(y.value)
+  if distance == 0.0 {
+    @check_slope("hypot", no_slope)
+    y.check_slope("hypot", no_slope)
+  }
+
+  by_x = Slope { rise: @value / distance }
+  by_y = Slope { rise: y.value / distance }
+  combine(self, y, (a, b) => a.hypot(b), by_x, by_y)
+}
+
+// Returns the angle of the point (other, self), from -pi to pi. The origin has none.
+pub fn Measurement.atan2(self, other: any Operand) -> Measurement fails Problem {
+  x = other.measurement()
+  distance = @value.hypot(x.value)
+  if distance == 0.0 { fail :outside_domain("atan2") }
+  if not distance.is_finite() { fail :out_of_range }
+
+  by_y = Slope { rise: x.value / distance, run: distance }
+  by_x = Slope { rise: -@value / distance, run: distance }
+  combine(self, x, (a, b) => a.atan2(b), by_y, by_x)
+}
+
 // Returns `f` of a measurement, given its slope at the value.
 fn Measurement.apply(self, name: Str, f: pure fn(F64) -> F64, slope: Slope) -> Measurement
     fails Problem {

@@ -107,3 +107,54 @@ test "functions keep their slopes far from zero" {
   expect huge.tanh().value == 1.0 and huge.tanh().uncertainty == 0.0
   expect huge.sin().value.abs() <= 1.0
 }
+
+test "a power depends on its base and its exponent" {
+  y = reading("base", 2.0, 0.1).pow(reading("exponent", 3.0, 0.1))
+  expect y.value == 8.0 and y.sensitivity("base") == 12.0
+  expect y.sensitivity("exponent") is some(slope) and is_close(slope, 5.545177444479562)
+}
+
+test "an exact power's slope" {
+  (base, exponent, slope) = each(
+    (-2.0, 3.0, 12.0),
+    (-2.0, -2.0, 0.25),
+    (-1.0, 1e17, -1e17),
+    (4.0, 0.5, 0.25),
+    (1e-200, 2.0, 2e-200),
+    (5.0, 0.0, 0.0),
+    (0.0, 0.0, 0.0),
+    (0.0, 1.0, 1.0),
+    (0.0, 2.0, 0.0),
+  )
+
+  y = reading("x", base, 0.1).pow(exponent)
+  expect y.sensitivity("x") is some(found) and is_close(found, slope)
+}
+
+test "a power that has no value or no slope fails" {
+  expect reading("x", -2.0, 0.1).pow(0.5) fails :outside_domain("pow")
+  expect reading("x", 0.0, 0.1).pow(-1) fails :division_by_zero
+  expect reading("x", 0.0, 0.1).pow(0.5) fails :no_slope("pow")
+  expect exact(-2.0).pow(reading("n", 2.0, 0.1)) fails :no_slope("pow")
+  expect exact(0.0).pow(reading("n", 0.0, 0.1)) fails :no_slope("pow")
+  expect exact(0.0).pow(reading("n", 2.0, 0.1)).uncertainty == 0.0
+}
+
+test "a point goes to polar form and back" {
+  x = reading("x", each(3.0, -3.0), 0.1)
+  y = reading("y", each(4.0, -4.0), 0.2)
+  radius = x.hypot(y)
+  angle = y.atan2(x)
+  expect radius.value == 5.0
+
+  for error in [radius.times(angle.cos()).minus(x), radius.times(angle.sin()).minus(y)] {
+    expect error.value.abs() < 1e-14 and error.uncertainty < 1e-15
+  }
+}
+
+test "the origin has no angle, and its distance has no slope" {
+  expect reading("y", 0.0, 0.1).atan2(0) fails :outside_domain("atan2")
+  expect reading("x", 0.0, 0.1).hypot(0) fails :no_slope("hypot")
+  expect exact(0.0).hypot(reading("y", 0.0, 0.1)) fails :no_slope("hypot")
+  expect exact(0.0).hypot(0).value == 0.0
+}
