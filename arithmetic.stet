@@ -40,3 +40,18 @@ pub fn Measurement.divided_by(self, other: any Operand) -> Measurement fails Pro
 }
 
 pub fn Measurement.negated(self) -> Measurement fails Problem { @times(-1.0) }
+
+// Adds up a list. For many sources this is far faster than calling `plus` in a loop, which copies
+// the running total's sources each time.
+pub fn sum(items: [Measurement]) -> Measurement fails Problem {
+  decreases items.size
+
+  if items.size <= 1 { return items.first() else exact(0.0) }
+  half = items.size / 2
+  sum(items[..half]).plus(sum(items[half..]))
+}
+
+pub fn mean(items: [Measurement]) -> Measurement fails Problem {
+  if items.is_empty() { fail :empty }
+  sum(items).divided_by(items.size)
+}

@@ -13,6 +13,7 @@ pub type Problem =
   | negative_uncertainty
   | name_clash(Text)  // Two readings have this name, but differ in value or uncertainty.
   | division_by_zero
+  | empty  // There's no mean of an empty list.
   | outside_domain(Text)  // The named function has no value there, as with the ln of -1.
   | no_slope(Text)  // The named function has no derivative there, as with the sqrt of 0 ± 0.1.
   | out_of_range  // A result, its uncertainty or a sensitivity doesn't fit in an F64.
@@ -24,6 +25,7 @@ Problem is Shown {
       :negative_uncertainty => "an uncertainty is negative"
       :name_clash(name) => "two different readings are both named \"{name}\""
       :division_by_zero => "division by zero"
+      :empty => "there are no measurements to average"
       :outside_domain(function) => "{function} isn't defined at this value"
       :no_slope(function) => "{function} has no slope at this value, so it can't carry an error"
       :out_of_range => "a result, its uncertainty or a sensitivity is out of range"
@@ -51,6 +53,12 @@ pub fn reading(name: Str, value: F64, uncertainty: F64) -> Measurement fails Pro
     uncertainty: source.uncertainty,
     terms: [Term { source: Frozen.of(source), sensitivity: 1.0 }],
   }
+}
+
+// Returns independent readings that have the same uncertainty, named "name[0]", "name[1]" and so
+// on.
+pub fn readings(name: Str, values: [F64], uncertainty: F64) -> List<Measurement> fails Problem {
+  List.filled_by(values.size, i => reading("{name}[{i}]", values[i], uncertainty))
 }
 
 // Returns a number that has no error, such as a count or a defined constant.

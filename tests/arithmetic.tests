@@ -1,4 +1,4 @@
-import measured { exact, reading }
+import measured { exact, mean, reading, readings, sum }
 import ./helpers { is_close }
 
 test "independent errors add in quadrature" {
@@ -79,3 +79,20 @@ test "a source whose influence fades away is no failure" {
   for _ in 0..400 { level = level.times(0.1).plus(reading("feed", 0.9, 0.09)) }
   expect level.sensitivity("first") == 0.0 and is_close(level.uncertainty, 0.1)
 }
+
+test "a sum takes in every item" {
+  count = each(0..10)
+  total = sum(readings("mass", List.filled_by(count, i => F64(1 << i)), 0.5))
+  expect total.value == F64((1 << count) - 1)
+  expect is_close(total.uncertainty, 0.5 * F64(count).sqrt())
+  for i in 0..count { expect total.sensitivity("mass[{i}]") == 1.0 }
+}
+
+test "averaging shrinks the noise, but not a shared offset" {
+  offset = reading("offset", 0.0, 0.04)
+  noisy = readings("mass", List.filled(100, 7.0), 0.3)
+  expect mean(noisy).value == 7.0 and is_close(mean(noisy).uncertainty, 0.03)
+  expect is_close(mean(noisy.map(mass => mass.plus(offset))).uncertainty, 0.05)
+}
+
+test "an empty list has no mean" { expect mean([]) fails :empty }
