@@ -3,7 +3,7 @@
 
 pub module
 
-part arithmetic, functions, propagation
+part analysis, arithmetic, functions, propagation
 
 import ./sources { Pair, Source, Term }
 
