@@ -1,4 +1,4 @@
-// Where a result's uncertainty comes from.
+// Where a result's uncertainty comes from, and how much of it two results share.
 
 part of measured
 
@@ -24,4 +24,29 @@ pub fn Measurement.breakdown(self) -> List<Contribution> {
   })
 
   contributions.sorted_by(contribution => -contribution.uncertainty)
+}
+
+// Returns how closely two results' errors move together, from -1 to 1. It's none if either has no
+// uncertainty.
+pub fn Measurement.correlation(self, other: Measurement) -> F64? fails Problem {
+  pairs = pair_sources(self, other)
+  if @uncertainty == 0.0 or other.uncertainty == 0.0 { return none }
+
+  // Each shift is divided first, so that the products can't overflow or vanish.
+  var total = 0.0
+  for pair in pairs {
+    error = pair.source.uncertainty
+    total += (pair.left * error / @uncertainty) * (pair.right * error / other.uncertainty)
+  }
+
+  // Only rounding can take it out of this range.
+  total.clamp(-1.0, 1.0)
+}
+
+// Returns the expected product of two results' errors.
+pub fn Measurement.covariance(self, other: Measurement) -> F64 fails Problem {
+  correlation = @correlation(other) else return 0.0
+  covariance = correlation * @uncertainty * other.uncertainty
+  if not covariance.is_finite() { fail :out_of_range }
+  covariance
 }
