@@ -1,4 +1,5 @@
-// Where a result's uncertainty comes from, and how much of it two results share.
+// Where a result's uncertainty comes from, how much of it two results share, and whether the linear
+// approximation behind it can be trusted.
 
 part of measured
 
@@ -49,4 +50,18 @@ pub fn Measurement.covariance(self, other: Measurement) -> F64 fails Problem {
   covariance = correlation * @uncertainty * other.uncertainty
   if not covariance.is_finite() { fail :out_of_range }
   covariance
+}
+
+// Estimates how far the formula typically strays from its linear approximation, in the result's own
+// unit, as the readings vary by their uncertainties. It's none if plausible readings would leave
+// the formula with no value, as in the sqrt of 0.1 ± 0.1.
+pub fn Measurement.linearity_error(self) -> F64? { trials.typical_excess(@trials) }
+
+// Says whether the formula curves too sharply for its uncertainty to be trusted, which is when the
+// linearity error is more than `tolerance` times the uncertainty.
+pub fn Measurement.is_too_curved(self, tolerance: F64 = 0.2) -> Bool {
+  require tolerance >= 0.0 and tolerance.is_finite()
+
+  error = @linearity_error() else return true
+  error > tolerance * @uncertainty
 }

@@ -22,7 +22,13 @@ pub fn Measurement.plus(self, other: any Operand) -> Measurement fails Problem {
 }
 
 pub fn Measurement.minus(self, other: any Operand) -> Measurement fails Problem {
-  combine(self, other.measurement(), (a, b) => a - b, Slope { rise: 1.0 }, Slope { rise: -1.0 })
+  subtrahend = other.measurement()
+  var difference =
+    combine(self, subtrahend, (a, b) => a - b, Slope { rise: 1.0 }, Slope { rise: -1.0 })
+
+  // A measurement minus itself is zero even in a trial where the measurement has no value.
+  if self == subtrahend { difference.trials = trials.unmoved }
+  difference
 }
 
 pub fn Measurement.times(self, other: any Operand) -> Measurement fails Problem {

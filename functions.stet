@@ -121,13 +121,10 @@ fn slope_by_exponent(base: F64, exponent: F64) -> Slope {
 pub fn Measurement.hypot(self, other: any Operand) -> Measurement fails Problem {
   y = other.measurement()
   distance = @value.hypot(y.value)
-  if distance == 0.0 {
-    @check_slope("hypot", no_slope)
-    y.check_slope("hypot", no_slope)
-  }
-
-  by_x = Slope { rise: @value / distance }
-  by_y = Slope { rise: y.value / distance }
+  by_x = if distance == 0.0 { no_slope } else { Slope { rise: @value / distance } }
+  by_y = if distance == 0.0 { no_slope } else { Slope { rise: y.value / distance } }
+  @check_slope("hypot", by_x)
+  y.check_slope("hypot", by_y)
   combine(self, y, (a, b) => a.hypot(b), by_x, by_y)
 }
 

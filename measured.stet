@@ -5,7 +5,9 @@ pub module
 
 part analysis, arithmetic, functions, propagation
 
+import arrays
 import ./sources { Pair, Source, Term }
+import ./trials { Trial, Trials }
 
 // Why a call has no answer.
 pub type Problem =
@@ -39,6 +41,7 @@ pub type Measurement {
   // The standard uncertainty, which is the size of a typical error.
   pub readonly uncertainty: F64,
   terms: List<Term>,  // In order of name.
+  trials: Trials,
 }
 
 // Returns a reading whose error is independent of all others. The name is its identity, so give
@@ -52,6 +55,7 @@ pub fn reading(name: Str, value: F64, uncertainty: F64) -> Measurement fails Pro
     value,
     uncertainty: source.uncertainty,
     terms: [Term { source: Frozen.of(source), sensitivity: 1.0 }],
+    trials: trials.of_source(name, uncertainty),
   }
 }
 
@@ -64,7 +68,7 @@ pub fn readings(name: Str, values: [F64], uncertainty: F64) -> List<Measurement>
 // Returns a number that has no error, such as a count or a defined constant.
 pub fn exact(value: F64) -> Measurement fails Problem {
   if not value.is_finite() { fail :not_finite }
-  Measurement { value, uncertainty: 0.0, terms: [] }
+  Measurement { value, uncertainty: 0.0, terms: [], trials: trials.unmoved }
 }
 
 // Returns how far this moves for each unit that the named reading moves, or none if it wasn't

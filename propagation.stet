@@ -8,9 +8,10 @@ part of measured
 type Slope { rise: F64, run: F64 = 1.0 }
 
 // Returns how far the result moves when the operand moves by `change`. If the operand doesn't move
-// then nor does the result, whatever the slope.
+// then nor does the result, whatever the slope. If there's no slope, `check_slope` has made sure
+// that the operand has no sensitivities to carry.
 fn Slope.carry(self, change: F64) -> F64 {
-  if change == 0.0 { 0.0 } else { @rise * (change / @run) }
+  if change == 0.0 or @run == 0.0 { 0.0 } else { @rise * (change / @run) }
 }
 
 // Returns `f` of two measurements, given its slopes at their values.
@@ -36,7 +37,27 @@ fn combine(
     fail :out_of_range
   }
 
-  Measurement { value, uncertainty, terms }
+  tried: Trials = arrays.filled_by(i => {
+    a = left.trials[i]
+    b = right.trials[i]
+    if a == trials.undefined or b == trials.undefined { return trials.undefined }
+
+    x = a.outcome(left.value)
+    y = b.outcome(right.value)
+    predicted = Trial {
+      shift: left_slope.carry(a.shift) + right_slope.carry(b.shift),
+      dropped: left_slope.carry(a.dropped) + right_slope.carry(b.dropped),
+    }
+
+    noise = left_slope.carry(trials.rounding_error(left.value, x)).abs()
+      + right_slope.carry(trials.rounding_error(right.value, y)).abs()
+    trial = predicted.compared_with(f(x, y), value, noise)
+
+    // Where the sensitivities have all canceled, any shift that's left is only rounding.
+    if uncertainty == 0.0 { Trial { ..trial, shift: 0.0 } } else { trial }
+  })
+
+  Measurement { value, uncertainty, terms, trials: tried }
 }
 
 fn pair_sources(left: Measurement, right: Measurement) -> List<Pair> fails Problem {

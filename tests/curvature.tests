@@ -1,0 +1,100 @@
+import measured { exact, mean, reading, readings }
+
+test "a gentle curve passes, and a sharp one is flagged" {
+  gentle = reading("x", 1.0, 0.1)
+  sharp = reading("x", 1.0, 0.35)
+  for x in [gentle, sharp] {
+    for y in [x.times(x), x.exp(), x.ln(), exact(1.0).divided_by(x), x.sin()] {
+      expect y.is_too_curved() == (x.uncertainty > 0.1)
+    }
+  }
+}
+
+test "the linearity error of a square is near its true size" {
+  // The excess is the squared error, whose root mean square is sqrt(3) times the variance.
+  y = reading("x", 5.0, 2.0).pow(2)
+  expect y.linearity_error() is some(error) and error.is_near(4.0 * F64(3).sqrt(), 0.4)
+  expect y.is_too_curved(0.3) and not y.is_too_curved(0.4)
+}
+
+test "a flat point is flagged, though its uncertainty is zero" {
+  x = reading("x", 0.0, 0.01)
+  for y in [x.cos(), x.times(x), x.pow(3), x.times(x).sqrt(), x.times(reading("y", 0.0, 0.01))] {
+    expect y.uncertainty == 0.0 and y.is_too_curved()
+  }
+}
+
+test "a product of two readings is judged alike whatever their names" {
+  // The excess is the product of the two errors, whose root mean square is 1.
+  for i in 0..500 {
+    y = reading("a{i}", 1.0, 1.0).times(reading("b{i}", 1.0, 1.0))
+    expect y.linearity_error() is some(error) and 0.5 < error < 1.5
+  }
+}
+
+test "a nearby corner, pole, jump or edge is flagged" {
+  x = reading("x", 0.1, 0.1)
+  expect x.abs().is_too_curved()
+  expect exact(1.0).divided_by(x).is_too_curved()
+  expect x.atan2(-100).is_too_curved()
+  expect x.sqrt().is_too_curved() and x.sqrt().linearity_error() is none
+  expect x.sqrt().pow(0).is_too_curved()
+}
+
+test "gentle steps that add up to a sharp curve are flagged" {
+  x = reading("x", 1.0, 0.01)
+  var power = x
+  for _ in 0..50 { power = power.times(x) }
+  expect power.is_too_curved()
+}
+
+test "a curve that's left when the slopes cancel is flagged" {
+  x = reading("x", 0.0, 0.01)
+  expect not x.exp().is_too_curved() and x.exp().minus(x).is_too_curved()
+}
+
+test "many small errors that add up to a sharp curve are flagged" {
+  expect mean(readings("x", List.filled(400, 0.05), 1.0)).pow(2).is_too_curved()
+  expect not mean(readings("x", List.filled(400, 5.0), 1.0)).pow(2).is_too_curved()
+}
+
+test "sharp steps that undo each other aren't flagged" {
+  x = reading("x", 0.7, 2.0)
+  expect x.exp().is_too_curved() and not x.exp().ln().is_too_curved()
+}
+
+test "rounding in an identity isn't taken for a curve" {
+  value = each(0.001, 0.3, 0.7, 2.0, 41.0)
+  for step in 0..300 {
+    x = reading("x", value, 0.1 * F64.pow(0.9, F64(step)))
+    y = reading("y", 3.3, 0.1)
+    expect not x.sin().pow(2).plus(x.cos().pow(2)).is_too_curved()
+    expect not x.times(y).divided_by(y).minus(x).is_too_curved()
+    expect not x.exp().ln().minus(x).is_too_curved()
+  }
+}
+
+test "a long calculation's rounding neither raises a flag nor hides one" {
+  // This recurrence goes up in equal steps, but a bound on its rounding would grow exponentially.
+  x = reading("x", 0.1, 0.1)
+  var previous = exact(0.0), current = x
+  for _ in 1..1000 {
+    next = current.times(2).minus(previous)
+    previous = current
+    current = next
+  }
+
+  expect not current.minus(x.times(1000)).is_too_curved()
+  expect current.pow(2).is_too_curved()
+}
+
+test "a flagged measurement minus itself isn't flagged" {
+  x = reading("x", 0.1, 0.1)
+  for y in [x.sqrt(), x.abs()] { expect y.minus(y).linearity_error() == 0.0 }
+}
+
+test "a flag lasts while the curve matters" {
+  curved = reading("x", 0.0, 0.1).cos()
+  expect curved.times(3).plus(reading("small", 1.0, 0.001)).is_too_curved()
+  expect not curved.plus(reading("large", 1.0, 1.0)).is_too_curved()
+}
