@@ -6,6 +6,7 @@ pub module
 part analysis, arithmetic, functions, propagation
 
 import arrays
+import ./rounding
 import ./sources { Pair, Source, Term }
 import ./trials { Trial, Trials }
 
@@ -76,4 +77,24 @@ pub fn exact(value: F64) -> Measurement fails Problem {
 pub fn Measurement.sensitivity(self, name: Str) -> F64? {
   term = try @terms.get(@terms.partition_point(term => term.source.name < name))
   if term.source.name == name { term.sensitivity } else { none }
+}
+
+pub type Digits = rounding.Digits
+pub type Rounded = rounding.Rounded
+
+// Returns the printed value and uncertainty separately, as for the columns of a table. Unlike
+// `format`, it doesn't say whether the formula is too curved.
+pub fn Measurement.rounded(self, digits: Digits = 2) -> Rounded {
+  rounding.round(@value, @uncertainty, digits)
+}
+
+// Prints as "9.812 ± 0.034", with so many significant digits of uncertainty, and the value rounded
+// to the same place. A formula that's too curved says so, for a caller who didn't think to ask.
+pub fn Measurement.format(self, digits: Digits = 2) -> Text {
+  warning = if @is_too_curved() { " (too curved to trust)" } else { "" }
+  "{@rounded(digits)}{warning}"
+}
+
+pub Measurement is Shown {
+  fn text(self) -> Text { @format() }
 }

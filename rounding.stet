@@ -1,0 +1,83 @@
+// Rounds a value and its uncertainty to one decimal place.
+//
+// It works on a float's decimal digits, as integers. Scaling by a float power of ten would add
+// errors of its own, and overflow at the ends of the range.
+
+// How many significant digits of an uncertainty to show. An F64 has at most 17.
+pub type Digits = Int where 1 <= it <= 17
+
+// A value and its uncertainty as they're printed. Both are to be multiplied by 10^exponent.
+pub data Rounded { value: Text, uncertainty: Text, exponent: Int }
+
+pub Rounded is Shown {
+  fn text(self) -> Text {
+    both = "{@value} ± {@uncertainty}"
+    if @exponent == 0 { both } else { "({both})e{@exponent}" }
+  }
+}
+
+// Rounds the uncertainty to so many significant digits, and the value to the same place. With no
+// uncertainty, that place is the value's last.
+pub fn round(value: F64, uncertainty: F64, digits: Digits) -> Rounded {
+  require value.is_finite(), uncertainty.is_finite()
+
+  center = Number.of_float(value)
+  spread = Number.of_float(uncertainty)
+  place = if spread.digits == 0 { center.exponent } else { spread.last_place(digits) }
+  shown_center = center.rounded(place)
+  shown_spread = spread.rounded(place)
+
+  // An exponent is used where the plain form would be long, and padded with zeros.
+  first = max(shown_center.first_place() else place, shown_spread.first_place() else place)
+  exponent = if first < -4 or (first >= 6 and place > 0) { first } else { 0 }
+  Rounded {
+    value: shown_center.written(place, exponent),
+    uncertainty: shown_spread.written(place, exponent),
+    exponent,
+  }
+}
+
+// The number digits * 10^exponent. A place is a power of ten too, so hundredths are place -2.
+type Number { digits: Int, exponent: Int }
+
+fn Number.of_float(x: F64) -> Number {
+  (digits, exponent) = x.decimal_digits() else panic("a finite number has digits")
+  Number { digits, exponent }
+}
+
+// Returns the place of the first significant digit, or none for zero.
+fn Number.first_place(self) -> Int? {
+  if @digits == 0 { none } else { @exponent + "{@digits.abs()}".size - 1 }
+}
+
+// Returns the place to round to, to be left with so many significant digits.
+fn Number.last_place(self, digits: Digits) -> Int {
+  first = @first_place() else panic("zero has no significant digits")
+  place = first - digits + 1
+
+  // Rounding may carry into a new digit, and then 0.0996 is 0.10, not 0.100.
+  if @rounded(place).first_place() == first { place } else { place + 1 }
+}
+
+// Returns the nearest multiple of 10^place. A tie goes away from zero.
+fn Number.rounded(self, place: Int) -> Number {
+  extra = place - @exponent
+  if extra <= 0 { return self }
+  if extra > 17 { return Number { digits: 0, exponent: place } }
+
+  unit = Int.pow(10, extra)
+  Number { digits: @digits.sign() * ((@digits.abs() + unit / 2) / unit), exponent: place }
+}
+
+// Writes a multiple of 10^place down to that place, in units of 10^exponent.
+fn Number.written(self, place: Int, exponent: Int) -> Text {
+  last = min(place, exponent)
+  units = if @digits == 0 { "0" } else { "{@digits.abs()}" + "0".repeat(@exponent - last) }
+  sign = if @digits < 0 { "-" } else { "" }
+
+  decimals = exponent - last
+  if decimals == 0 { return "{sign}{units}" }
+  padded = units.pad_start(decimals + 1, '0')
+  point = padded.size - decimals
+  "{sign}{padded[..point]}.{padded[point..]}"
+}
