@@ -17,6 +17,12 @@ pub data Contribution {
 // Lists each reading that this was worked out from, once, with the largest contribution first.
 // Ties are in order of name. A reading whose error has canceled out is listed too.
 pub fn Measurement.breakdown(self) -> List<Contribution> {
+  claim every name: Text {
+    result.count(item => item.name == name) == if @has_source(name) { 1 } else { 0 }
+  }
+
+  claim every i in 1..result.size { result[i - 1].uncertainty >= result[i].uncertainty }
+
   contributions = @terms.map(term => Contribution {
     name: term.source.name,
     sensitivity: term.sensitivity,

@@ -44,10 +44,22 @@ pub type Measurement {
   terms: List<Term>,  // In order of name.
   trials: Trials,
 }
+  claim @value.is_finite() and @uncertainty.is_finite() and @uncertainty >= 0.0
+  claim every term in @terms { term.shift().is_finite() }
+  claim sources.is_in_order(@terms)
+
+// Says whether this was worked out from the named reading.
+pub spec fn Measurement.has_source(self, name: Str) -> Bool { sources.has_name(@terms, name) }
 
 // Returns a reading whose error is independent of all others. The name is its identity, so give
 // each independent reading its own.
 pub fn reading(name: Str, value: F64, uncertainty: F64) -> Measurement fails Problem {
+  claim succeeds == (value.is_finite() and uncertainty.is_finite() and uncertainty >= 0.0)
+  claim if succeeds { result.value == value and result.uncertainty == uncertainty }
+  claim if succeeds {
+    every other: Text { result.has_source(other) == (other == name) }
+  }
+
   if not value.is_finite() or not uncertainty.is_finite() { fail :not_finite }
   if uncertainty < 0.0 { fail :negative_uncertainty }
 

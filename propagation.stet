@@ -22,7 +22,31 @@ fn combine(
   left_slope: Slope,
   right_slope: Slope,
 ) -> Measurement fails Problem {
-  value = f(left.value, right.value)
+  claim if succeeds {
+    every name: Text {
+      result.has_source(name) == (left.has_source(name) or right.has_source(name))
+    }
+  }
+
+  var combined = propagate(f(left.value, right.value), left, right, left_slope, right_slope)
+  combined.trials = run_trials(combined, left, right, f, left_slope, right_slope)
+  combined
+}
+
+// Works out a result's sensitivities and uncertainty, and leaves its trials to the caller.
+fn propagate(
+  value: F64,
+  left: Measurement,
+  right: Measurement,
+  left_slope: Slope,
+  right_slope: Slope,
+) -> Measurement fails Problem {
+  claim if succeeds {
+    every name: Text {
+      result.has_source(name) == (left.has_source(name) or right.has_source(name))
+    }
+  }
+
   if not value.is_finite() { fail :out_of_range }
 
   pairs = pair_sources(left, right)
@@ -31,13 +55,24 @@ fn combine(
     sensitivity: left_slope.carry(pair.left) + right_slope.carry(pair.right),
   })
 
-  uncertainty = sources.combined_uncertainty(terms)
-  if not uncertainty.is_finite() { fail :out_of_range }
+  uncertainty = sources.combined_uncertainty(terms) else fail :out_of_range
   if left.underflows(left_slope, uncertainty) or right.underflows(right_slope, uncertainty) {
     fail :out_of_range
   }
 
-  tried: Trials = arrays.filled_by(i => {
+  Measurement { value, uncertainty, terms, trials: trials.unmoved }
+}
+
+// Applies `f` in each of the operands' trials, and compares that with what `combined` predicts.
+fn run_trials(
+  combined: Measurement,
+  left: Measurement,
+  right: Measurement,
+  f: pure fn(F64, F64) -> F64,
+  left_slope: Slope,
+  right_slope: Slope,
+) -> Trials {
+  arrays.filled_by(i => {
     a = left.trials[i]
     b = right.trials[i]
     if a == trials.undefined or b == trials.undefined { return trials.undefined }
@@ -51,13 +86,11 @@ fn combine(
 
     noise = left_slope.carry(trials.rounding_error(left.value, x)).abs()
       + right_slope.carry(trials.rounding_error(right.value, y)).abs()
-    trial = predicted.compared_with(f(x, y), value, noise)
+    trial = predicted.compared_with(f(x, y), combined.value, noise)
 
     // Where the sensitivities have all canceled, any shift that's left is only rounding.
-    if uncertainty == 0.0 { Trial { ..trial, shift: 0.0 } } else { trial }
+    if combined.uncertainty == 0.0 { Trial { ..trial, shift: 0.0 } } else { trial }
   })
-
-  Measurement { value, uncertainty, terms, trials: tried }
 }
 
 fn pair_sources(left: Measurement, right: Measurement) -> List<Pair> fails Problem {

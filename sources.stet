@@ -6,11 +6,29 @@ pub data Source { name: Text, value: F64, uncertainty: F64 }
 // How far a result moves for each unit that one source moves.
 pub data Term { source: Frozen<Source>, sensitivity: F64 }
 
+// Strict order means that no name is repeated.
+pub spec fn is_in_order(terms: [Term]) -> Bool {
+  every i in 0..terms.size {
+    every j in 0..i { terms[j].source.name < terms[i].source.name }
+  }
+}
+
+pub spec fn has_name(terms: [Term], name: Str) -> Bool {
+  any term in terms { term.source.name == name }
+}
+
 // How far the result moves when the source is off by its standard uncertainty. It has a sign.
 pub fn Term.shift(self) -> F64 { @sensitivity * @source.uncertainty }
 
-// Returns the root of the sum of the squared shifts, which isn't finite if any of them isn't.
-pub fn combined_uncertainty(terms: [Term]) -> F64 {
+// Returns the root of the sum of the squared shifts, or none if that or any shift isn't finite.
+pub fn combined_uncertainty(terms: [Term]) -> F64? {
+  claim if result is some(total) { total.is_finite() and total >= 0.0 }
+  claim if result is not none {
+    every term in terms { term.shift().is_finite() }
+  }
+
+  if terms.any(term => not term.shift().is_finite()) { return none }
+
   var largest = 0.0
   for term in terms { largest = max(largest, term.shift().abs()) }
   if largest == 0.0 { return 0.0 }
@@ -18,7 +36,8 @@ pub fn combined_uncertainty(terms: [Term]) -> F64 {
   // Dividing by the largest keeps the squares from overflowing or vanishing.
   var squares = 0.0
   for term in terms { squares += (term.shift() / largest).powi(2) }
-  largest * squares.sqrt()
+  total = largest * squares.sqrt()
+  if total.is_finite() { total } else { none }
 }
 
 // A source, with two results' sensitivities to it. That's 0 for a result that doesn't use it.
@@ -29,9 +48,38 @@ pub data NameClash { name: Text }
 
 // Merges two lists of terms that are in order of name, so that a shared source comes out once.
 pub fn pair_up(left: [Term], right: [Term]) -> List<Pair> {
+  proved require is_in_order(left), is_in_order(right)
+
+  claim if succeeds {
+    every a in 0..result.size {
+      every b in 0..a { result[b].source.name < result[a].source.name }
+    }
+  }
+
+  claim if succeeds {
+    every name: Text {
+      (any pair in result { pair.source.name == name })
+        == (has_name(left, name) or has_name(right, name))
+    }
+  }
+
   var pairs = List<Pair>(), i = 0, j = 0
   pairs.reserve(max(left.size, right.size))
   while i < left.size or j < right.size {
+    invariant 0 <= i <= left.size and 0 <= j <= right.size
+    invariant every a in 0..pairs.size {
+      every b in 0..a { pairs[b].source.name < pairs[a].source.name }
+    }
+
+    invariant every pair in pairs { i == left.size or pair.source.name < left[i].source.name }
+    invariant every pair in pairs { j == right.size or pair.source.name < right[j].source.name }
+    invariant every name: Text {
+      (any pair in pairs { pair.source.name == name })
+        == (has_name(left[..i], name) or has_name(right[..j], name))
+    }
+
+    decreases left.size - i + right.size - j
+
     if j == right.size or (i < left.size and left[i].source.name < right[j].source.name) {
       pairs.push(Pair { source: left[i].source, left: left[i].sensitivity, right: 0.0 })
       i += 1
