@@ -23,12 +23,15 @@ pub fn Measurement.plus(self, other: any Operand) -> Measurement fails Problem {
 
 pub fn Measurement.minus(self, other: any Operand) -> Measurement fails Problem {
   subtrahend = other.measurement()
-  var difference =
-    combine(self, subtrahend, (a, b) => a - b, Slope { rise: 1.0 }, Slope { rise: -1.0 })
+  if self == subtrahend { return @canceled() }
+  combine(self, subtrahend, (a, b) => a - b, Slope { rise: 1.0 }, Slope { rise: -1.0 })
+}
 
-  // A measurement minus itself is zero even in a trial where the measurement has no value.
-  if self == subtrahend { difference.trials = trials.unmoved }
-  difference
+// Returns this minus itself. That's zero even if a sensitivity is too small to compute with, and in
+// a trial where this has no value.
+fn Measurement.canceled(self) -> Measurement {
+  terms = @terms.map(term => Term { source: term.source, sensitivity: 0.0 })
+  Measurement { value: 0.0, uncertainty: 0.0, terms, trials: trials.unmoved }
 }
 
 pub fn Measurement.times(self, other: any Operand) -> Measurement fails Problem {

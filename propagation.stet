@@ -79,14 +79,13 @@ fn run_trials(
 
     x = a.outcome(left.value)
     y = b.outcome(right.value)
-    predicted = Trial {
-      shift: left_slope.carry(a.shift) + right_slope.carry(b.shift),
-      dropped: left_slope.carry(a.dropped) + right_slope.carry(b.dropped),
-    }
+    shift = left_slope.carry(a.shift) + right_slope.carry(b.shift)
+    dropped = left_slope.carry(a.dropped) + right_slope.carry(b.dropped)
+    if not shift.is_finite() or not dropped.is_finite() { return trials.undefined }
 
     noise = left_slope.carry(trials.rounding_error(left.value, x)).abs()
       + right_slope.carry(trials.rounding_error(right.value, y)).abs()
-    trial = predicted.compared_with(f(x, y), combined.value, noise)
+    trial = Trial { shift, dropped }.compared_with(f(x, y), combined.value, noise)
 
     // Where the sensitivities have all canceled, any shift that's left is only rounding.
     if combined.uncertainty == 0.0 { Trial { ..trial, shift: 0.0 } } else { trial }

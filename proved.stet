@@ -14,3 +14,9 @@ pub fn arithmetic_keeps_sources(a: Measurement, b: Measurement) -> [Measurement;
 
   [a.plus(b), a.minus(b), a.times(b), a.divided_by(b)]
 }
+
+pub fn minus_itself(m: Measurement) -> Measurement {
+  claim succeeds and result.value == 0.0 and result.uncertainty == 0.0
+
+  m.minus(m)
+}

@@ -2,6 +2,7 @@
 
 // An original reading. Its name is its identity.
 pub data Source { name: Text, value: F64, uncertainty: F64 }
+  where value.is_finite(), uncertainty.is_finite()
 
 // How far a result moves for each unit that one source moves.
 pub data Term { source: Frozen<Source>, sensitivity: F64 }

@@ -17,7 +17,7 @@ pub data Trial {
   excess: F64 = 0.0,
   // What has been left out of the excess so far, because rounding could explain it.
   dropped: F64 = 0.0,
-}
+} where not shift.is_nan(), not excess.is_nan(), not dropped.is_nan()
 
 pub type Trials = [Trial; count]
 
@@ -54,7 +54,7 @@ pub fn Trial.outcome(self, value: F64) -> F64 { value + (@shift + @excess) }
 // much of the difference its operands' rounding could explain.
 pub fn Trial.compared_with(self, actual: F64, value: F64, operand_noise: F64) -> Trial {
   excess = actual - value - @shift
-  if not excess.is_finite() or not @dropped.is_finite() { return undefined }
+  if not excess.is_finite() { return undefined }
 
   // Rounding has to be dropped at the step that makes it. After a later step has canceled the
   // uncertainty, as in (a + b) - b - a, it would look like a sharp curve.

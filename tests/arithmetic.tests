@@ -96,3 +96,8 @@ test "averaging shrinks the noise, but not a shared offset" {
 }
 
 test "an empty list has no mean" { expect mean([]) fails :empty }
+
+test "a measurement with a faded source still cancels itself" {
+  level = reading("faded", 0.0, 1e10).times(1e-300).plus(reading("b", 1.0, 0.1)).times(1e-10)
+  expect level.minus(level).value == 0.0 and level.minus(level).uncertainty == 0.0
+}
