@@ -21,6 +21,8 @@ pub Rounded is Shown {
 pub fn round(value: F64, uncertainty: F64, digits: Digits) -> Rounded {
   require value.is_finite(), uncertainty.is_finite()
 
+  claim decimals_in(result.value) == decimals_in(result.uncertainty)
+
   center = Number.of_float(value)
   spread = Number.of_float(uncertainty)
   place = if spread.digits == 0 { center.exponent } else { spread.last_place(digits) }
@@ -35,6 +37,11 @@ pub fn round(value: F64, uncertainty: F64, digits: Digits) -> Rounded {
     uncertainty: shown_spread.written(place, exponent),
     exponent,
   }
+}
+
+// Counts the characters after the decimal point.
+spec fn decimals_in(number: Str) -> Int {
+  if number.bytes.find('.') is some(point) { number.size - point - 1 } else { 0 }
 }
 
 // The number digits * 10^exponent. A place is a power of ten too, so hundredths are place -2.
@@ -61,6 +68,14 @@ fn Number.last_place(self, digits: Digits) -> Int {
 
 // Returns the nearest multiple of 10^place. A tie goes away from zero.
 fn Number.rounded(self, place: Int) -> Number {
+  claim result.exponent >= place
+  claim if place <= @exponent { result == self }
+  claim if 0 < place - @exponent <= 17 {
+    result.exponent == place
+      and 2 * (result.digits * Int.pow(10, place - @exponent) - @digits).abs()
+        <= Int.pow(10, place - @exponent)
+  }
+
   extra = place - @exponent
   if extra <= 0 { return self }
   if extra > 17 { return Number { digits: 0, exponent: place } }
@@ -71,6 +86,8 @@ fn Number.rounded(self, place: Int) -> Number {
 
 // Writes a multiple of 10^place down to that place, in units of 10^exponent.
 fn Number.written(self, place: Int, exponent: Int) -> Text {
+  claim decimals_in(result) == max(exponent - place, 0)
+
   last = min(place, exponent)
   units = if @digits == 0 { "0" } else { "{@digits.abs()}" + "0".repeat(@exponent - last) }
   sign = if @digits < 0 { "-" } else { "" }
