@@ -16,3 +16,19 @@
 4. A printed value is rounded to the same decimal place as its uncertainty.
 5. A formula that curves too sharply is flagged, and a linear one never is.
 6. No result is NaN or infinite. A call that has no answer fails, and says why.
+
+## Other rules
+- A source whose error cancels stays in the breakdown, with a share of 0. Ties are in order of name.
+- A result with no uncertainty has no correlation, and its covariance is 0.
+- Where a function has no slope, as with the `sqrt` or `abs` of 0, it takes only an operand whose
+  sensitivities are all 0. A negative base needs an exponent that's whole and exact.
+- A call fails with `:out_of_range` if a sensitivity overflows, or if it underflows while its source
+  still matters to the result. One that has faded to nothing becomes 0.
+- A trial that overflows counts as having no value. That's the one exception to rule 5: even a linear
+  formula is flagged if plausible readings would take it past the largest float.
+- The sum of an empty list is exactly 0, and its mean fails.
+- Printing rounds a float's shortest decimal digits, and a tie goes away from zero, so 1.005 becomes
+  1.01. A value that rounds to zero has no sign.
+- A value with no uncertainty prints in full, as in `3.125 ± 0.000`.
+- The two numbers share an exponent, as in `(6.67430 ± 0.00015)e-11`, if both are under 0.0001, or
+  if one reaches a million and they're rounded to tens or more.
