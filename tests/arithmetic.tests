@@ -101,3 +101,7 @@ test "a measurement with a faded source still cancels itself" {
   level = reading("faded", 0.0, 1e10).times(1e-300).plus(reading("b", 1.0, 0.1)).times(1e-10)
   expect level.minus(level).value == 0.0 and level.minus(level).uncertainty == 0.0
 }
+
+test "errors that each fit in a float may not fit together" {
+  expect reading("a", 0.0, 1.5e308).plus(reading("b", 0.0, 1.5e308)) fails :out_of_range
+}

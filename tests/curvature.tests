@@ -98,3 +98,8 @@ test "a flag lasts while the curve matters" {
   expect curved.times(3).plus(reading("small", 1.0, 0.001)).is_too_curved()
   expect not curved.plus(reading("large", 1.0, 1.0)).is_too_curved()
 }
+
+test "a formula that plausible readings would overflow is flagged" {
+  expect reading("x", 0.0, 1e308).plus(1).is_too_curved()
+  expect reading("x", 700.0, 10.0).exp().linearity_error() is none
+}

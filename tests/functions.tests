@@ -158,3 +158,7 @@ test "the origin has no angle, and its distance has no slope" {
   expect exact(0.0).hypot(reading("y", 0.0, 0.1)) fails :no_slope("hypot")
   expect exact(0.0).hypot(0).value == 0.0
 }
+
+test "a point too far away to have a distance fails" {
+  expect reading("y", 1.5e308, 1e306).atan2(1.5e308) fails :out_of_range
+}

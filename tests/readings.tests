@@ -1,4 +1,4 @@
-import measured { exact, reading }
+import measured { Problem, exact, reading }
 
 test "a reading depends on itself alone" {
   length = reading("length", 2.5, 0.1)
@@ -17,4 +17,9 @@ test "a bad number is refused" {
   expect reading("x", 1.0, bad) fails :not_finite
   expect exact(bad) fails :not_finite
   expect reading("x", 1.0, -0.1) fails :negative_uncertainty
+}
+
+test "a problem names what caused it" {
+  expect "{Problem.name_clash("mass")}" == `two different readings are both named "mass"`
+  expect "{Problem.outside_domain("ln")}" == "ln isn't defined at this value"
 }
