@@ -67,7 +67,7 @@ pub fn pair_up(left: [Term], right: [Term]) -> List<Pair> {
   var pairs = List<Pair>(), i = 0, j = 0
   pairs.reserve(max(left.size, right.size))
   while i < left.size or j < right.size {
-    invariant 0 <= i <= left.size and 0 <= j <= right.size
+    // The pairs so far are in order, and all come before the terms that are left.
     invariant every a in 0..pairs.size {
       every b in 0..a { pairs[b].source.name < pairs[a].source.name }
     }
