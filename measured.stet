@@ -5,7 +5,6 @@ pub module
 
 part analysis, arithmetic, functions, propagation
 
-import arrays
 import ./rounding
 import ./sources { Pair, Source, Term }
 import ./trials { Trial, Trials }

@@ -72,24 +72,28 @@ fn run_trials(
   left_slope: Slope,
   right_slope: Slope,
 ) -> Trials {
-  arrays.filled_by(i => {
+  // A trial stays undefined unless it gets to the end of the loop.
+  var tried: Trials = [trials.undefined; trials.count]
+  for i, edit trial in tried {
     a = left.trials[i]
     b = right.trials[i]
-    if a == trials.undefined or b == trials.undefined { return trials.undefined }
+    if a == trials.undefined or b == trials.undefined { continue }
 
     x = a.outcome(left.value)
     y = b.outcome(right.value)
     shift = left_slope.carry(a.shift) + right_slope.carry(b.shift)
     dropped = left_slope.carry(a.dropped) + right_slope.carry(b.dropped)
-    if not shift.is_finite() or not dropped.is_finite() { return trials.undefined }
+    if not shift.is_finite() or not dropped.is_finite() { continue }
 
     noise = left_slope.carry(trials.rounding_error(left.value, x)).abs()
       + right_slope.carry(trials.rounding_error(right.value, y)).abs()
     trial = Trial { shift, dropped }.compared_with(f(x, y), combined.value, noise)
 
     // Where the sensitivities have all canceled, any shift that's left is only rounding.
-    if combined.uncertainty == 0.0 { Trial { ..trial, shift: 0.0 } } else { trial }
-  })
+    if combined.uncertainty == 0.0 { trial.shift = 0.0 }
+  }
+
+  tried
 }
 
 fn pair_sources(left: Measurement, right: Measurement) -> List<Pair> fails Problem {

@@ -3,11 +3,10 @@
 // curves. Unlike a test of each operation's second derivative, this judges the formula as a whole,
 // and notices corners and the edges of domains. Its cost doesn't grow with the number of sources.
 
-import arrays
 import fnv
 import random
 
-const count = 64
+pub const count = 64
 
 // In one trial, a formula comes to its value plus the shift and the excess.
 pub data Trial {
@@ -26,8 +25,7 @@ pub const unmoved: Trials = [Trial {}; count]
 pub const undefined = Trial { excess: F64.infinity() }
 
 // Errors that are spread evenly over the normal distribution, from -2.4 to 2.4.
-const standard_errors: [F64; count] =
-  arrays.filled_by(i => { normal_quantile((F64(i) + 0.5) / F64(count)) })
+const standard_errors = List.filled_by(count, i => normal_quantile((F64(i) + 0.5) / F64(count)))
 
 fn normal_quantile(probability: F64) -> F64 {
   var low = -8.0, high = 8.0
@@ -42,7 +40,8 @@ fn normal_quantile(probability: F64) -> F64 {
 // Every source has the same standard errors, in an order that its name sets. So different sources
 // move independently, and a program gives the same answers on every run.
 pub fn of_source(name: Str, uncertainty: F64) -> Trials {
-  var trials = arrays.map(standard_errors, error => Trial { shift: error * uncertainty })
+  var trials = unmoved
+  for i, error in standard_errors { trials[i] = Trial { shift: error * uncertainty } }
   var rng = random.new(fnv.hash_64(name))
   rng.shuffle(edit trials)
   trials
