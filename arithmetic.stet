@@ -6,7 +6,11 @@ part of measured
 pub trait Operand { measurement(self) -> Measurement fails Problem uses nothing }
 
 pub Measurement is Operand {
-  fn measurement(self) -> Measurement { self }
+  fn measurement(self) -> Measurement {
+    claim succeeds and identical(result, self)
+
+    self
+  }
 }
 
 pub F64 is Operand {
@@ -18,10 +22,14 @@ pub Int is Operand {
 }
 
 pub fn Measurement.plus(self, other: any Operand) -> Measurement fails Problem {
+  claim if succeeds { result.joins_sources(self, other.measurement()) }
+
   combine(self, other.measurement(), (a, b) => a + b, Slope { rise: 1.0 }, Slope { rise: 1.0 })
 }
 
 pub fn Measurement.minus(self, other: any Operand) -> Measurement fails Problem {
+  claim if succeeds { result.joins_sources(self, other.measurement()) }
+
   subtrahend = other.measurement()
   if self == subtrahend { return @canceled() }
   combine(self, subtrahend, (a, b) => a - b, Slope { rise: 1.0 }, Slope { rise: -1.0 })
@@ -35,11 +43,15 @@ fn Measurement.canceled(self) -> Measurement {
 }
 
 pub fn Measurement.times(self, other: any Operand) -> Measurement fails Problem {
+  claim if succeeds { result.joins_sources(self, other.measurement()) }
+
   factor = other.measurement()
   combine(self, factor, (a, b) => a * b, Slope { rise: factor.value }, Slope { rise: @value })
 }
 
 pub fn Measurement.divided_by(self, other: any Operand) -> Measurement fails Problem {
+  claim if succeeds { result.joins_sources(self, other.measurement()) }
+
   divisor = other.measurement()
   if divisor.value == 0.0 { fail :division_by_zero }
 
@@ -48,11 +60,21 @@ pub fn Measurement.divided_by(self, other: any Operand) -> Measurement fails Pro
   combine(self, divisor, (a, b) => a / b, by_dividend, by_divisor)
 }
 
-pub fn Measurement.negated(self) -> Measurement fails Problem { @times(-1.0) }
+pub fn Measurement.negated(self) -> Measurement fails Problem {
+  claim if succeeds { result.has_sources_of(self) }
+
+  @times(-1.0)
+}
 
 // Adds up a list. For many sources this is far faster than calling `plus` in a loop, which copies
 // the running total's sources each time.
 pub fn sum(items: [Measurement]) -> Measurement fails Problem {
+  claim if succeeds {
+    every name: Text {
+      result.has_source(name) == any item in items { item.has_source(name) }
+    }
+  }
+
   decreases items.size
 
   if items.size <= 1 { return items.first() else exact(0.0) }
@@ -61,6 +83,12 @@ pub fn sum(items: [Measurement]) -> Measurement fails Problem {
 }
 
 pub fn mean(items: [Measurement]) -> Measurement fails Problem {
+  claim if succeeds {
+    every name: Text {
+      result.has_source(name) == any item in items { item.has_source(name) }
+    }
+  }
+
   if items.is_empty() { fail :empty }
   sum(items).divided_by(items.size)
 }

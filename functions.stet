@@ -3,91 +3,131 @@
 part of measured
 
 pub fn Measurement.sqrt(self) -> Measurement fails Problem {
+  claim if succeeds { result.has_sources_of(self) }
+
   if @value < 0.0 { fail :outside_domain("sqrt") }
   @apply("sqrt", x => x.sqrt(), one_over(2.0 * @value.sqrt()))
 }
 
 pub fn Measurement.cbrt(self) -> Measurement fails Problem {
+  claim if succeeds { result.has_sources_of(self) }
+
   @apply("cbrt", x => x.cbrt(), one_over(3.0 * @value.cbrt().powi(2)))
 }
 
 pub fn Measurement.abs(self) -> Measurement fails Problem {
+  claim if succeeds { result.has_sources_of(self) }
+
   @apply("abs", x => x.abs(), if @value == 0.0 { no_slope } else { Slope { rise: @value.sign() } })
 }
 
 pub fn Measurement.exp(self) -> Measurement fails Problem {
+  claim if succeeds { result.has_sources_of(self) }
+
   @apply("exp", x => x.exp(), Slope { rise: @value.exp() })
 }
 
 pub fn Measurement.ln(self) -> Measurement fails Problem {
+  claim if succeeds { result.has_sources_of(self) }
+
   if @value <= 0.0 { fail :outside_domain("ln") }
   @apply("ln", x => x.ln(), one_over(@value))
 }
 
 pub fn Measurement.log2(self) -> Measurement fails Problem {
+  claim if succeeds { result.has_sources_of(self) }
+
   if @value <= 0.0 { fail :outside_domain("log2") }
   @apply("log2", x => x.log2(), Slope { rise: 1.0 / F64(2).ln(), run: @value })
 }
 
 pub fn Measurement.log10(self) -> Measurement fails Problem {
+  claim if succeeds { result.has_sources_of(self) }
+
   if @value <= 0.0 { fail :outside_domain("log10") }
   @apply("log10", x => x.log10(), Slope { rise: 1.0 / F64(10).ln(), run: @value })
 }
 
 pub fn Measurement.sin(self) -> Measurement fails Problem {
+  claim if succeeds { result.has_sources_of(self) }
+
   @apply("sin", x => x.sin_full_range(), Slope { rise: @value.cos_full_range() })
 }
 
 pub fn Measurement.cos(self) -> Measurement fails Problem {
+  claim if succeeds { result.has_sources_of(self) }
+
   @apply("cos", x => x.cos_full_range(), Slope { rise: -@value.sin_full_range() })
 }
 
 pub fn Measurement.tan(self) -> Measurement fails Problem {
+  claim if succeeds { result.has_sources_of(self) }
+
   @apply("tan", x => x.tan(), one_over_square(@value.cos_full_range()))
 }
 
 pub fn Measurement.asin(self) -> Measurement fails Problem {
+  claim if succeeds { result.has_sources_of(self) }
+
   if @value.abs() > 1.0 { fail :outside_domain("asin") }
   @apply("asin", x => x.asin(), one_over(one_minus_square(@value).sqrt()))
 }
 
 pub fn Measurement.acos(self) -> Measurement fails Problem {
+  claim if succeeds { result.has_sources_of(self) }
+
   if @value.abs() > 1.0 { fail :outside_domain("acos") }
   @apply("acos", x => x.acos(), one_over(-one_minus_square(@value).sqrt()))
 }
 
 pub fn Measurement.atan(self) -> Measurement fails Problem {
+  claim if succeeds { result.has_sources_of(self) }
+
   @apply("atan", x => x.atan(), one_over_square(@value.hypot(1.0)))
 }
 
 pub fn Measurement.sinh(self) -> Measurement fails Problem {
+  claim if succeeds { result.has_sources_of(self) }
+
   @apply("sinh", x => x.sinh(), Slope { rise: @value.cosh() })
 }
 
 pub fn Measurement.cosh(self) -> Measurement fails Problem {
+  claim if succeeds { result.has_sources_of(self) }
+
   @apply("cosh", x => x.cosh(), Slope { rise: @value.sinh() })
 }
 
 pub fn Measurement.tanh(self) -> Measurement fails Problem {
+  claim if succeeds { result.has_sources_of(self) }
+
   @apply("tanh", x => x.tanh(), one_over_square(@value.cosh()))
 }
 
 pub fn Measurement.asinh(self) -> Measurement fails Problem {
+  claim if succeeds { result.has_sources_of(self) }
+
   @apply("asinh", x => x.asinh(), one_over(@value.hypot(1.0)))
 }
 
 pub fn Measurement.acosh(self) -> Measurement fails Problem {
+  claim if succeeds { result.has_sources_of(self) }
+
   if @value < 1.0 { fail :outside_domain("acosh") }
   @apply("acosh", x => x.acosh(), one_over((@value - 1.0).sqrt() * (@value + 1.0).sqrt()))
 }
 
 pub fn Measurement.atanh(self) -> Measurement fails Problem {
+  claim if succeeds { result.has_sources_of(self) }
+
   if @value.abs() >= 1.0 { fail :outside_domain("atanh") }
   @apply("atanh", x => x.atanh(), one_over(one_minus_square(@value)))
 }
 
 // Raises this to a power. A negative base needs an exponent that's whole and exact.
 pub fn Measurement.pow(self, power: any Operand) -> Measurement fails Problem {
+  claim if succeeds { result.joins_sources(self, power.measurement()) }
+
   exponent = power.measurement()
   if @value == 0.0 and exponent.value < 0.0 { fail :division_by_zero }
   if @value < 0.0 and exponent.value != exponent.value.trunc() { fail :outside_domain("pow") }
@@ -119,6 +159,8 @@ fn slope_by_exponent(base: F64, exponent: F64) -> Slope {
 
 // Returns the distance of the point (self, other) from the origin.
 pub fn Measurement.hypot(self, other: any Operand) -> Measurement fails Problem {
+  claim if succeeds { result.joins_sources(self, other.measurement()) }
+
   y = other.measurement()
   distance = @value.hypot(y.value)
   by_x = if distance == 0.0 { no_slope } else { Slope { rise: @value / distance } }
@@ -130,6 +172,8 @@ pub fn Measurement.hypot(self, other: any Operand) -> Measurement fails Problem 
 
 // Returns the angle of the point (other, self), from -pi to pi. The origin has none.
 pub fn Measurement.atan2(self, other: any Operand) -> Measurement fails Problem {
+  claim if succeeds { result.joins_sources(self, other.measurement()) }
+
   x = other.measurement()
   distance = @value.hypot(x.value)
   if distance == 0.0 { fail :outside_domain("atan2") }

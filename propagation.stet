@@ -22,11 +22,7 @@ fn combine(
   left_slope: Slope,
   right_slope: Slope,
 ) -> Measurement fails Problem {
-  claim if succeeds {
-    every name: Text {
-      result.has_source(name) == (left.has_source(name) or right.has_source(name))
-    }
-  }
+  claim if succeeds { result.joins_sources(left, right) }
 
   var combined = propagate(f(left.value, right.value), left, right, left_slope, right_slope)
   combined.trials = run_trials(combined, left, right, f, left_slope, right_slope)
@@ -41,11 +37,7 @@ fn propagate(
   left_slope: Slope,
   right_slope: Slope,
 ) -> Measurement fails Problem {
-  claim if succeeds {
-    every name: Text {
-      result.has_source(name) == (left.has_source(name) or right.has_source(name))
-    }
-  }
+  claim if succeeds { result.joins_sources(left, right) }
 
   if not value.is_finite() { fail :out_of_range }
 

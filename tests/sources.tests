@@ -1,0 +1,38 @@
+// No source may be lost. These use the values at which a shortcut would be tempting, since the
+// result there doesn't depend on one of the operands.
+import measured { Measurement, exact, mean, reading, sum }
+import ./operations { Function, Operation }
+
+fn names(m: Measurement) -> List<Text> { m.breakdown().map(part => part.name).sorted() }
+
+// Returns a number that has a source, though nothing moves it.
+fn canceled(name: Str, value: F64) -> Measurement {
+  m = reading(name, 5.0, 0.1)
+  m.minus(m).plus(value)
+}
+
+test "an operation on 0 or 1 keeps the sources of both operands" {
+  operation = each(Operation.all)
+  (x, y) = each((0.0, 2.0), (1.0, 2.0), (2.0, 1.0), (2.0, 0.0), (1.0, 1.0))
+  a = each(reading("a", x, 0.1), reading("a", x, 0.0), canceled("a", x))
+  b = each(reading("b", y, 0.1), reading("b", y, 0.0), canceled("b", y))
+
+  if operation is :divided_by and y == 0.0 {
+    expect operation.apply(a, b) fails :division_by_zero
+  } else {
+    expect names(operation.apply(a, b)) == ["a", "b"]
+    expect names(operation.apply(exact(x), b)) == ["b"]
+    expect names(operation.apply(a, exact(y))) == ["a"]
+  }
+}
+
+test "a function keeps a source that doesn't move it" {
+  f = each(Function.all)
+  x = if f is :atanh { 0.0 } else { 1.0 }
+  expect names(f.apply(canceled("a", x)).0) == ["a"]
+}
+
+test "a sum and a mean keep the sources of items that are zero" {
+  items = [canceled("c", 0.0), reading("a", 0.0, 0.0), exact(0.0), reading("b", 0.0, 0.1)]
+  expect names(sum(items)) == ["a", "b", "c"] and names(mean(items)) == ["a", "b", "c"]
+}
