@@ -50,6 +50,7 @@ pub fn Measurement.times(self, other: any Operand) -> Measurement fails Problem 
 }
 
 pub fn Measurement.divided_by(self, other: any Operand) -> Measurement fails Problem {
+  claim if other.measurement() returns m { (fails :division_by_zero) == (m.value == 0.0) }
   claim if succeeds { result.joins_sources(self, other.measurement()) }
 
   divisor = other.measurement()
@@ -83,6 +84,7 @@ pub fn sum(items: [Measurement]) -> Measurement fails Problem {
 }
 
 pub fn mean(items: [Measurement]) -> Measurement fails Problem {
+  claim if items.is_empty() { fails :empty }
   claim if succeeds {
     every name: Text {
       result.has_source(name) == any item in items { item.has_source(name) }

@@ -3,6 +3,7 @@
 part of measured
 
 pub fn Measurement.sqrt(self) -> Measurement fails Problem {
+  claim (fails :outside_domain("sqrt")) == (@value < 0.0)
   claim if succeeds { result.has_sources_of(self) }
 
   if @value < 0.0 { fail :outside_domain("sqrt") }
@@ -28,6 +29,7 @@ pub fn Measurement.exp(self) -> Measurement fails Problem {
 }
 
 pub fn Measurement.ln(self) -> Measurement fails Problem {
+  claim (fails :outside_domain("ln")) == (@value <= 0.0)
   claim if succeeds { result.has_sources_of(self) }
 
   if @value <= 0.0 { fail :outside_domain("ln") }
@@ -35,6 +37,7 @@ pub fn Measurement.ln(self) -> Measurement fails Problem {
 }
 
 pub fn Measurement.log2(self) -> Measurement fails Problem {
+  claim (fails :outside_domain("log2")) == (@value <= 0.0)
   claim if succeeds { result.has_sources_of(self) }
 
   if @value <= 0.0 { fail :outside_domain("log2") }
@@ -42,6 +45,7 @@ pub fn Measurement.log2(self) -> Measurement fails Problem {
 }
 
 pub fn Measurement.log10(self) -> Measurement fails Problem {
+  claim (fails :outside_domain("log10")) == (@value <= 0.0)
   claim if succeeds { result.has_sources_of(self) }
 
   if @value <= 0.0 { fail :outside_domain("log10") }
@@ -67,6 +71,7 @@ pub fn Measurement.tan(self) -> Measurement fails Problem {
 }
 
 pub fn Measurement.asin(self) -> Measurement fails Problem {
+  claim (fails :outside_domain("asin")) == not (-1.0 <= @value <= 1.0)
   claim if succeeds { result.has_sources_of(self) }
 
   if @value.abs() > 1.0 { fail :outside_domain("asin") }
@@ -74,6 +79,7 @@ pub fn Measurement.asin(self) -> Measurement fails Problem {
 }
 
 pub fn Measurement.acos(self) -> Measurement fails Problem {
+  claim (fails :outside_domain("acos")) == not (-1.0 <= @value <= 1.0)
   claim if succeeds { result.has_sources_of(self) }
 
   if @value.abs() > 1.0 { fail :outside_domain("acos") }
@@ -111,6 +117,7 @@ pub fn Measurement.asinh(self) -> Measurement fails Problem {
 }
 
 pub fn Measurement.acosh(self) -> Measurement fails Problem {
+  claim (fails :outside_domain("acosh")) == (@value < 1.0)
   claim if succeeds { result.has_sources_of(self) }
 
   if @value < 1.0 { fail :outside_domain("acosh") }
@@ -118,6 +125,7 @@ pub fn Measurement.acosh(self) -> Measurement fails Problem {
 }
 
 pub fn Measurement.atanh(self) -> Measurement fails Problem {
+  claim (fails :outside_domain("atanh")) == not (-1.0 < @value < 1.0)
   claim if succeeds { result.has_sources_of(self) }
 
   if @value.abs() >= 1.0 { fail :outside_domain("atanh") }
@@ -126,6 +134,11 @@ pub fn Measurement.atanh(self) -> Measurement fails Problem {
 
 // Raises this to a power. A negative base needs an exponent that's whole and exact.
 pub fn Measurement.pow(self, power: any Operand) -> Measurement fails Problem {
+  claim if power.measurement() returns p {
+    (fails :division_by_zero) == (@value == 0.0 and p.value < 0.0)
+      and (fails :outside_domain("pow")) == (@value < 0.0 and p.value != p.value.trunc())
+  }
+
   claim if succeeds { result.joins_sources(self, power.measurement()) }
 
   exponent = power.measurement()

@@ -1,19 +1,92 @@
 import measured { exact, reading }
 import ./helpers { is_close }
-import ./operations { Function }
+import ./operations { Function, Operation }
 
 test "each function's sensitivity matches a finite difference" {
   f = each(Function.all)
   for tenth in 1..10 {
     x = f.low + (f.high - f.low) * F64(tenth) / 10.0
-    (y, plain) = f.apply(reading("x", x, 0.01))
-    slope = (f.apply(exact(x + 1e-6)).1 - f.apply(exact(x - 1e-6)).1) / 2e-6
+    y = f.apply(reading("x", x, 0.01))
+    slope = (f.plain(x + 1e-6) - f.plain(x - 1e-6)) / 2e-6
     tolerance = 1e-7 * slope.abs() + 1e-9
 
-    expect is_close(y.value, plain)
+    expect is_close(y.value, f.plain(x))
     expect y.sensitivity("x") is some(found) and found.is_near(slope, tolerance)
     expect y.uncertainty.is_near(0.01 * slope.abs(), 0.01 * tolerance)
   }
+}
+
+// The derivatives as a textbook gives them. They're accurate as long as x squared fits in a float.
+fn textbook_slope(f: Function, x: F64) -> F64 {
+  match f {
+    :sqrt => 0.5 * x.pow(-0.5)
+    :cbrt => x.abs().pow(-2.0 / 3.0) / 3.0
+    :abs => x / x.abs()
+    :exp => x.exp()
+    :ln => 1.0 / x
+    :log2 => 1.4426950408889634 / x
+    :log10 => 0.4342944819032518 / x
+    :sin => x.cos_full_range()
+    :cos => -x.sin_full_range()
+    :tan => 1.0 + x.tan() * x.tan()
+    :asin => (1.0 - x * x).pow(-0.5)
+    :acos => -(1.0 - x * x).pow(-0.5)
+    :atan => 1.0 / (1.0 + x * x)
+    :sinh => x.cosh()
+    :cosh => x.sinh()
+    :tanh => 4.0 / (x.exp() + (-x).exp()).powi(2)
+    :asinh => (x * x + 1.0).pow(-0.5)
+    :acosh => (x * x - 1.0).pow(-0.5)
+    :atanh => 1.0 / (1.0 - x * x)
+  }
+}
+
+test "each function has the textbook's slope on both sides of zero, near and far" {
+  f = each(Function.all)
+  for size in [1e-100, 1e-9, 0.3, 0.999, 1.001, 2.0, 300.0, 1e9, 1e100] {
+    for x in [size, -size] {
+      if not f.plain(x).is_finite() { continue }  // The next test has these.
+      y = f.apply(reading("x", x, 0.01))
+      expect y.value == f.plain(x)
+      expect y.sensitivity("x") is some(slope) and is_close(slope, textbook_slope(f, x))
+    }
+  }
+}
+
+test "a function has a value just where the plain one does, and otherwise says why" {
+  f = each(Function.all)
+  one = F64(1)
+  for size in [0.0, 5e-324, 0.5, one.nextafter(0.0), 1.0, one.nextafter(2.0), 2.0, 1e308] {
+    for x in [size, -size] {
+      plain = f.plain(x)
+      if plain.is_finite() {
+        expect f.apply(exact(x)).value == plain
+      } else if plain.is_nan() or size <= 1.0 {  // The poles are all at 0, 1 or -1.
+        expect f.apply(exact(x)) fails :outside_domain(f.name)
+        expect f.apply(reading("x", x, 0.1)) fails :outside_domain(f.name)
+      } else {
+        expect f.apply(exact(x)) fails :out_of_range
+      }
+    }
+  }
+}
+
+test "an operation's sensitivities match finite differences in every quadrant" {
+  operation = each(Operation.all)
+  x = each(-2.5, -0.4, 0.4, 2.5)
+  y = each(-1.7, -0.3, 0.3, 1.7)
+  (a, b) = (reading("a", x, 0.01), reading("b", y, 0.01))
+  if operation is :pow and x < 0.0 {
+    expect operation.apply(a, b) fails :outside_domain("pow")
+    return
+  }
+
+  by_a = (operation.plain(x + 1e-6, y) - operation.plain(x - 1e-6, y)) / 2e-6
+  by_b = (operation.plain(x, y + 1e-6) - operation.plain(x, y - 1e-6)) / 2e-6
+  result = operation.apply(a, b)
+  expect result.value == operation.plain(x, y)
+  expect result.sensitivity("a") is some(slope) and slope.is_near(by_a, 1e-7 * by_a.abs())
+  expect result.sensitivity("b") is some(slope) and slope.is_near(by_b, 1e-7 * by_b.abs())
 }
 
 test "a value outside a function's domain is refused" {
@@ -38,14 +111,18 @@ test "a point with no slope takes an exact number, and no reading" {
     (Function.cbrt, 0.0),
     (Function.abs, 0.0),
     (Function.asin, 1.0),
+    (Function.asin, -1.0),
+    (Function.acos, 1.0),
     (Function.acos, -1.0),
     (Function.acosh, 1.0),
   )
 
   m = reading("x", x, 0.1)
   expect f.apply(m) fails :no_slope(f.name)
-  expect f.apply(exact(x)).0.uncertainty == 0.0
-  expect f.apply(m.minus(m).plus(x)).0.uncertainty == 0.0
+  expect f.apply(reading("x", -x, 0.1).negated()) fails :no_slope(f.name)
+  expect f.apply(m.minus(m).plus(reading("y", x, 0.1))) fails :no_slope(f.name)
+  expect f.apply(exact(x)).uncertainty == 0.0
+  expect f.apply(m.minus(m).plus(x)).uncertainty == 0.0
 }
 
 test "a function that overflows fails" {

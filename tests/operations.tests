@@ -4,7 +4,7 @@ import measured { Measurement }
 // Each function, with the open range that it's tried on.
 pub table Function | low: F64 | high: F64 {
   sqrt             | 0.0      | 9.0
-  cbrt             | -9.0     | 0.0
+  cbrt             | -9.0     | 8.0
   abs              | -9.0     | 8.0
   exp              | -9.0     | 9.0
   ln               | 0.0      | 9.0
@@ -24,29 +24,51 @@ pub table Function | low: F64 | high: F64 {
   atanh            | -1.0     | 1.0
 }
 
-// Returns the function of a measurement, and of its value as a plain number.
-pub fn Function.apply(self, m: Measurement) -> (Measurement, F64) {
-  x = m.value
+pub fn Function.apply(self, m: Measurement) -> Measurement {
   match self {
-    :sqrt => (m.sqrt(), x.sqrt())
-    :cbrt => (m.cbrt(), x.cbrt())
-    :abs => (m.abs(), x.abs())
-    :exp => (m.exp(), x.exp())
-    :ln => (m.ln(), x.ln())
-    :log2 => (m.log2(), x.log2())
-    :log10 => (m.log10(), x.log10())
-    :sin => (m.sin(), x.sin())
-    :cos => (m.cos(), x.cos())
-    :tan => (m.tan(), x.tan())
-    :asin => (m.asin(), x.asin())
-    :acos => (m.acos(), x.acos())
-    :atan => (m.atan(), x.atan())
-    :sinh => (m.sinh(), x.sinh())
-    :cosh => (m.cosh(), x.cosh())
-    :tanh => (m.tanh(), x.tanh())
-    :asinh => (m.asinh(), x.asinh())
-    :acosh => (m.acosh(), x.acosh())
-    :atanh => (m.atanh(), x.atanh())
+    :sqrt => m.sqrt()
+    :cbrt => m.cbrt()
+    :abs => m.abs()
+    :exp => m.exp()
+    :ln => m.ln()
+    :log2 => m.log2()
+    :log10 => m.log10()
+    :sin => m.sin()
+    :cos => m.cos()
+    :tan => m.tan()
+    :asin => m.asin()
+    :acos => m.acos()
+    :atan => m.atan()
+    :sinh => m.sinh()
+    :cosh => m.cosh()
+    :tanh => m.tanh()
+    :asinh => m.asinh()
+    :acosh => m.acosh()
+    :atanh => m.atanh()
+  }
+}
+
+pub fn Function.plain(self, x: F64) -> F64 {
+  match self {
+    :sqrt => x.sqrt()
+    :cbrt => x.cbrt()
+    :abs => x.abs()
+    :exp => x.exp()
+    :ln => x.ln()
+    :log2 => x.log2()
+    :log10 => x.log10()
+    :sin => x.sin_full_range()
+    :cos => x.cos_full_range()
+    :tan => x.tan()
+    :asin => x.asin()
+    :acos => x.acos()
+    :atan => x.atan()
+    :sinh => x.sinh()
+    :cosh => x.cosh()
+    :tanh => x.tanh()
+    :asinh => x.asinh()
+    :acosh => x.acosh()
+    :atanh => x.atanh()
   }
 }
 
@@ -58,6 +80,18 @@ pub fn Operation.apply(self, a: Measurement, b: Measurement) -> Measurement {
     :minus => a.minus(b)
     :times => a.times(b)
     :divided_by => a.divided_by(b)
+    :pow => a.pow(b)
+    :hypot => a.hypot(b)
+    :atan2 => a.atan2(b)
+  }
+}
+
+pub fn Operation.plain(self, a: F64, b: F64) -> F64 {
+  match self {
+    :plus => a + b
+    :minus => a - b
+    :times => a * b
+    :divided_by => a / b
     :pow => a.pow(b)
     :hypot => a.hypot(b)
     :atan2 => a.atan2(b)

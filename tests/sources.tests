@@ -29,7 +29,7 @@ test "an operation on 0 or 1 keeps the sources of both operands" {
 test "a function keeps a source that doesn't move it" {
   f = each(Function.all)
   x = if f is :atanh { 0.0 } else { 1.0 }
-  expect names(f.apply(canceled("a", x)).0) == ["a"]
+  expect names(f.apply(canceled("a", x))) == ["a"]
 }
 
 test "a sum and a mean keep the sources of items that are zero" {
