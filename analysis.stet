@@ -36,6 +36,11 @@ pub fn Measurement.breakdown(self) -> List<Contribution> {
 // Returns how closely two results' errors move together, from -1 to 1. It's none if either has no
 // uncertainty.
 pub fn Measurement.correlation(self, other: Measurement) -> F64? fails Problem {
+  claim if @clashes_with(other) { fails :name_clash(_) } else { succeeds }
+  claim if succeeds {
+    (result is none) == (@uncertainty == 0.0 or other.uncertainty == 0.0)
+  }
+
   pairs = pair_sources(self, other)
   if @uncertainty == 0.0 or other.uncertainty == 0.0 { return none }
 
@@ -52,6 +57,9 @@ pub fn Measurement.correlation(self, other: Measurement) -> F64? fails Problem {
 
 // Returns the expected product of two results' errors.
 pub fn Measurement.covariance(self, other: Measurement) -> F64 fails Problem {
+  claim (fails :name_clash(_)) == @clashes_with(other)
+  claim if succeeds { result.is_finite() }
+
   correlation = @correlation(other) else return 0.0
   covariance = correlation * @uncertainty * other.uncertainty
   if not covariance.is_finite() { fail :out_of_range }

@@ -62,6 +62,11 @@ pub spec fn Measurement.joins_sources(self, left: Measurement, right: Measuremen
   }
 }
 
+// Says whether the two were worked out from different readings that have the same name.
+pub spec fn Measurement.clashes_with(self, other: Measurement) -> Bool {
+  sources.has_clash(@terms, other.terms)
+}
+
 // Returns a reading whose error is independent of all others. The name is its identity, so give
 // each independent reading its own.
 pub fn reading(name: Str, value: F64, uncertainty: F64) -> Measurement fails Problem {

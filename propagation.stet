@@ -23,6 +23,7 @@ fn combine(
   right_slope: Slope,
 ) -> Measurement fails Problem {
   claim if succeeds { result.joins_sources(left, right) }
+  claim if succeeds { not left.clashes_with(right) }
 
   var combined = propagate(f(left.value, right.value), left, right, left_slope, right_slope)
   combined.trials = run_trials(combined, left, right, f, left_slope, right_slope)
@@ -38,6 +39,7 @@ fn propagate(
   right_slope: Slope,
 ) -> Measurement fails Problem {
   claim if succeeds { result.joins_sources(left, right) }
+  claim if succeeds { not left.clashes_with(right) }
 
   if not value.is_finite() { fail :out_of_range }
 

@@ -18,6 +18,13 @@ pub spec fn has_name(terms: [Term], name: Str) -> Bool {
   any term in terms { term.source.name == name }
 }
 
+// Says whether a source on the left and a different one on the right have the same name.
+pub spec fn has_clash(left: [Term], right: [Term]) -> Bool {
+  any a in left {
+    any b in right { a.source.name == b.source.name and a.source != b.source }
+  }
+}
+
 // How far the result moves when the source is off by its standard uncertainty. It has a sign.
 pub fn Term.shift(self) -> F64 { @sensitivity * @source.uncertainty }
 
@@ -51,6 +58,7 @@ pub data NameClash { name: Text }
 pub fn pair_up(left: [Term], right: [Term]) -> List<Pair> {
   proved require is_in_order(left), is_in_order(right)
 
+  claim fails == has_clash(left, right)
   claim if succeeds {
     every a in 0..result.size {
       every b in 0..a { result[b].source.name < result[a].source.name }
@@ -78,6 +86,8 @@ pub fn pair_up(left: [Term], right: [Term]) -> List<Pair> {
       (any pair in pairs { pair.source.name == name })
         == (has_name(left[..i], name) or has_name(right[..j], name))
     }
+
+    invariant not has_clash(left[..i], right) and not has_clash(left, right[..j])
 
     decreases left.size - i + right.size - j
 

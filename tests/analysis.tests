@@ -56,6 +56,15 @@ test "two different readings with one name can't be correlated" {
   expect reading("a", 1.0, 0.1).correlation(reading("a", 2.0, 0.1)) fails :name_clash("a")
 }
 
+test "a name clash is found even if a result has no uncertainty" {
+  a = reading("a", 1.0, 0.1)
+  other = reading("a", 2.0, 0.1)
+  left = each(a, a.minus(a), reading("a", 1.0, 0.0))
+  right = each(other, other.minus(other), reading("a", 2.0, 0.0))
+  expect left.correlation(right) fails :name_clash("a")
+  expect left.covariance(right) fails :name_clash("a")
+}
+
 // These are from example H.2 of the Guide to the Expression of Uncertainty in Measurement, with
 // the inputs taken as independent, as in its table H.5.
 test "resistance, reactance and impedance match the published example" {

@@ -36,3 +36,10 @@ test "a sum and a mean keep the sources of items that are zero" {
   items = [canceled("c", 0.0), reading("a", 0.0, 0.0), exact(0.0), reading("b", 0.0, 0.1)]
   expect names(sum(items)) == ["a", "b", "c"] and names(mean(items)) == ["a", "b", "c"]
 }
+
+test "no operation takes two different readings for one" {
+  a = reading("m", 2.0, 0.1).plus(reading("a", 1.0, 0.1))
+  b = each(reading("m", 3.0, 0.1), reading("m", 2.0, 0.2)).plus(reading("z", 1.0, 0.1))
+  expect each(Operation.all).apply(a, b) fails :name_clash("m")
+  expect sum([a, exact(1.0), b]) fails :name_clash("m")
+}
