@@ -22,6 +22,9 @@ pub fn Measurement.breakdown(self) -> List<Contribution> {
   }
 
   claim every i in 1..result.size { result[i - 1].uncertainty >= result[i].uncertainty }
+  claim every item in result { 0.0 <= item.uncertainty <= @uncertainty }
+  claim every item in result { 0.0 <= item.share <= 1.0 }
+  claim every item in result { item.sensitivity.is_finite() }
 
   contributions = @terms.map(term => Contribution {
     name: term.source.name,
@@ -41,13 +44,23 @@ pub fn Measurement.correlation(self, other: Measurement) -> F64? fails Problem {
     (result is none) == (@uncertainty == 0.0 or other.uncertainty == 0.0)
   }
 
+  claim if succeeds and result is some(r) { -1.0 <= r <= 1.0 }
+
   pairs = pair_sources(self, other)
   if @uncertainty == 0.0 or other.uncertainty == 0.0 { return none }
 
   // Each shift is divided first, so that the products can't overflow or vanish.
   var total = 0.0
   for pair in pairs {
+    invariant not total.is_nan()
+
     error = pair.source.uncertainty
+    prove (pair.left * error).abs() <= @uncertainty
+    prove (pair.right * error).abs() <= other.uncertainty
+    prove (pair.left * error / @uncertainty).abs() <= 1.0
+    prove (pair.right * error / other.uncertainty).abs() <= 1.0
+    prove ((pair.left * error / @uncertainty) * (pair.right * error / other.uncertainty)).abs()
+      <= 1.0
     total += (pair.left * error / @uncertainty) * (pair.right * error / other.uncertainty)
   }
 
@@ -69,7 +82,11 @@ pub fn Measurement.covariance(self, other: Measurement) -> F64 fails Problem {
 // Estimates how far the formula typically strays from its linear approximation, in the result's own
 // unit, as the readings vary by their uncertainties. It's none if plausible readings would leave
 // the formula with no value, as in the sqrt of 0.1 ± 0.1.
-pub fn Measurement.linearity_error(self) -> F64? { trials.typical_excess(@trials) }
+pub fn Measurement.linearity_error(self) -> F64? {
+  claim if result is some(error) { error.is_finite() }
+
+  trials.typical_excess(@trials)
+}
 
 // Says whether the formula curves too sharply for its uncertainty to be trusted, which is when the
 // linearity error is more than `tolerance` times the uncertainty.

@@ -45,6 +45,8 @@ pub type Measurement {
 }
   claim @value.is_finite() and @uncertainty.is_finite() and @uncertainty >= 0.0
   claim every term in @terms { term.shift().is_finite() }
+  // No one source moves a result by more than all of them do together.
+  claim every term in @terms { term.shift().abs() <= @uncertainty }
   claim sources.is_in_order(@terms)
 
 // Says whether this was worked out from the named reading.
@@ -109,6 +111,9 @@ pub fn exact(value: F64) -> Measurement fails Problem {
 // Returns how far this moves for each unit that the named reading moves, or none if it wasn't
 // worked out from that reading.
 pub fn Measurement.sensitivity(self, name: Str) -> F64? {
+  claim (result is not none) == @has_source(name)
+  claim if result is some(slope) { slope.is_finite() }
+
   term = try @terms.get(@terms.partition_point(term => term.source.name < name))
   if term.source.name == name { term.sensitivity } else { none }
 }

@@ -18,6 +18,15 @@ pub spec fn has_name(terms: [Term], name: Str) -> Bool {
   any term in terms { term.source.name == name }
 }
 
+// Says whether the terms have this sensitivity to the source. It's 0 if they don't use the source.
+pub spec fn is_carried(terms: [Term], source: Source, sensitivity: F64) -> Bool {
+  (sensitivity == 0.0 or has_name(terms, source.name)) and every term in terms {
+    if term.source.name == source.name {
+      term.source == source and identical(term.sensitivity, sensitivity)
+    }
+  }
+}
+
 // Says whether a source on the left and a different one on the right have the same name.
 pub spec fn has_clash(left: [Term], right: [Term]) -> Bool {
   any a in left {
@@ -35,15 +44,34 @@ pub fn combined_uncertainty(terms: [Term]) -> F64? {
     every term in terms { term.shift().is_finite() }
   }
 
+  claim if result is some(total) {
+    every term in terms { term.shift().abs() <= total }
+  }
+
   if terms.any(term => not term.shift().is_finite()) { return none }
 
   var largest = 0.0
-  for term in terms { largest = max(largest, term.shift().abs()) }
+  for at, term in terms {
+    invariant largest.is_finite() and largest >= 0.0
+    invariant every done in terms[..at] { done.shift().abs() <= largest }
+    invariant largest == 0.0 or any done in terms[..at] { done.shift().abs() == largest }
+
+    largest = max(largest, term.shift().abs())
+  }
+
   if largest == 0.0 { return 0.0 }
 
   // Dividing by the largest keeps the squares from overflowing or vanishing.
   var squares = 0.0
-  for term in terms { squares += (term.shift() / largest).powi(2) }
+  for at, term in terms {
+    invariant squares >= 0.0
+    invariant every done in terms[..at] { done.shift().abs() != largest or squares >= 1.0 }
+
+    proof scaled_square(term.shift(), largest)
+    squares += (term.shift() / largest).powi(2)
+  }
+
+  prove squares >= 1.0
   total = largest * squares.sqrt()
   if total.is_finite() { total } else { none }
 }
@@ -72,6 +100,12 @@ pub fn pair_up(left: [Term], right: [Term]) -> List<Pair> {
     }
   }
 
+  claim if succeeds {
+    every pair in result {
+      is_carried(left, pair.source, pair.left) and is_carried(right, pair.source, pair.right)
+    }
+  }
+
   var pairs = List<Pair>(), i = 0, j = 0
   pairs.reserve(max(left.size, right.size))
   while i < left.size or j < right.size {
@@ -87,7 +121,12 @@ pub fn pair_up(left: [Term], right: [Term]) -> List<Pair> {
         == (has_name(left[..i], name) or has_name(right[..j], name))
     }
 
+    invariant i == 0 or j == right.size or left[i - 1].source.name < right[j].source.name
+    invariant j == 0 or i == left.size or right[j - 1].source.name < left[i].source.name
     invariant not has_clash(left[..i], right) and not has_clash(left, right[..j])
+
+    invariant every pair in pairs { is_carried(left, pair.source, pair.left) }
+    invariant every pair in pairs { is_carried(right, pair.source, pair.right) }
 
     decreases left.size - i + right.size - j
 
@@ -107,4 +146,20 @@ pub fn pair_up(left: [Term], right: [Term]) -> List<Pair> {
   }
 
   pairs
+}
+
+// A part of a whole, squared, is from 0 to 1, and is 1 if it's all of it. Rounding keeps that true.
+pub proof fn scaled_square(part: F64, whole: F64) {
+  require whole.is_finite(), whole > 0.0, part.abs() <= whole
+
+  claim 0.0 <= (part / whole).powi(2) <= 1.0
+  claim if part.abs() == whole { (part / whole).powi(2) == 1.0 }
+
+  prove (part / whole).abs() <= 1.0
+  prove whole / whole == 1.0
+  prove -whole / whole == -1.0
+  prove if part == whole { identical(part, whole) }
+  prove if part == -whole { identical(part, -whole) }
+  prove if part.abs() == whole { part == whole or part == -whole }
+  prove if part.abs() == whole { part / whole == 1.0 or part / whole == -1.0 }
 }

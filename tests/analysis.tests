@@ -1,4 +1,4 @@
-import measured { exact, reading }
+import measured { exact, reading, readings, sum }
 import ./helpers { is_close }
 
 test "sources are ranked by contribution, and not by their own uncertainty" {
@@ -37,6 +37,13 @@ test "results are correlated through the sources that they share" {
   expect a.plus(b).correlation(a.minus(b)) is some(r) and is_close(r, -0.28)
   expect is_close(a.plus(b).covariance(a.minus(b)), -7.0)
   expect b.covariance(b) == 16.0
+}
+
+test "rounding never takes a correlation past 1 or -1" {
+  // Some of these totals' squared shares add up to a little more than 1.
+  total = sum(readings("x", List.filled(each(1..30), 1.0), 0.1))
+  expect total.correlation(total) is some(r) and 1.0 - 1e-14 < r <= 1.0
+  expect total.correlation(total.negated()) is some(r) and -1.0 <= r < -1.0 + 1e-14
 }
 
 test "what has no uncertainty has no correlation" {
