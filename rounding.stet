@@ -3,6 +3,8 @@
 // It works on a float's decimal digits, as integers. Scaling by a float power of ten would add
 // errors of its own, and overflow at the ends of the range.
 
+part proofs/rounding
+
 // How many significant digits of an uncertainty to show. An F64 has at most 17.
 pub type Digits = Int where 1 <= it <= 17
 
@@ -42,6 +44,18 @@ pub fn round(value: F64, uncertainty: F64, digits: Digits) -> Rounded {
 // Counts the characters after the decimal point.
 spec fn decimals_in(number: Str) -> Int {
   if number.bytes.find('.') is some(point) { number.size - point - 1 } else { 0 }
+}
+
+// Says whether the text is the number count * 10^place, with just the decimals that reach that
+// place. So "-1.50" spells -150 at place -2, and "680" spells 68 at place 1.
+spec fn spells(text: Str, count: Int, place: Int) -> Bool {
+  decimals_in(text) == max(-place, 0)
+    and parsed_int(without_point(text)) == some(count * pow10(max(place, 0)))
+    and text.starts_with("-") == (count < 0)
+}
+
+spec fn without_point(number: [u8]) -> [u8] {
+  if number.find('.') is some(point) { number[..point] + number[point + 1..] } else { number }
 }
 
 // The number digits * 10^exponent. A place is a power of ten too, so hundredths are place -2.
@@ -86,15 +100,35 @@ fn Number.rounded(self, place: Int) -> Number {
 
 // Writes a multiple of 10^place down to that place, in units of 10^exponent.
 fn Number.written(self, place: Int, exponent: Int) -> Text {
-  claim decimals_in(result) == max(exponent - place, 0)
+  proved require @exponent >= place
+
+  claim spells(result, @digits * pow10(@exponent - place), place - exponent)
 
   last = min(place, exponent)
   units = if @digits == 0 { "0" } else { "{@digits.abs()}" + "0".repeat(@exponent - last) }
   sign = if @digits < 0 { "-" } else { "" }
 
+  spec size = @digits.abs() * pow10(@exponent - last)
+  prove is_numeral(units, size) by {
+    decimal_back(@digits.abs())
+    trailing_zeros(decimal(@digits.abs()), "0".repeat(@exponent - last))
+  }
+
+  proof pow10_of_sum(@exponent - place, place - last)
+  prove (if @digits < 0 { -size } else { size })
+    == @digits * pow10(@exponent - place) * pow10(place - last)
+  prove (@digits * pow10(@exponent - place) < 0) == (@digits < 0)
+
   decimals = exponent - last
+  proof signed_numeral(sign, units, size)
   if decimals == 0 { return "{sign}{units}" }
   padded = units.pad_start(decimals + 1, '0')
   point = padded.size - decimals
+  prove is_numeral(padded, size) by {
+    leading_zeros(repeated_byte('0', decimals + 1 - units.char_count()), units)
+  }
+
+  proof signed_numeral(sign, padded, size)
+  proof point_inserted(sign, padded, point)
   "{sign}{padded[..point]}.{padded[point..]}"
 }
