@@ -124,6 +124,9 @@ pub type Rounded = rounding.Rounded
 // Returns the printed value and uncertainty separately, as for the columns of a table. Unlike
 // `format`, it doesn't say whether the formula is too curved.
 pub fn Measurement.rounded(self, digits: Digits = 2) -> Rounded {
+  claim result.shows(@value, @uncertainty, digits)
+  claim rounding.decimals_in(result.value) == rounding.decimals_in(result.uncertainty)
+
   rounding.round(@value, @uncertainty, digits)
 }
 

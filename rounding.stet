@@ -23,6 +23,7 @@ pub Rounded is Shown {
 pub fn round(value: F64, uncertainty: F64, digits: Digits) -> Rounded {
   require value.is_finite(), uncertainty.is_finite()
 
+  claim result.shows(value, uncertainty, digits)
   claim decimals_in(result.value) == decimals_in(result.uncertainty)
 
   center = Number.of_float(value)
@@ -34,15 +35,63 @@ pub fn round(value: F64, uncertainty: F64, digits: Digits) -> Rounded {
   // An exponent is used where the plain form would be long, and padded with zeros.
   first = max(shown_center.first_place() else place, shown_spread.first_place() else place)
   exponent = if first < -4 or (first >= 6 and place > 0) { first } else { 0 }
-  Rounded {
+  shown = Rounded {
     value: shown_center.written(place, exponent),
     uncertainty: shown_spread.written(place, exponent),
     exponent,
   }
+
+  prove shown.shows_at(center, spread, digits, place)
+  shown
+}
+
+// Says whether this is the value and the uncertainty, both rounded to the right decimal place.
+pub spec fn Rounded.shows(self, value: F64, uncertainty: F64, digits: Int) -> Bool {
+  any place: Int {
+    @shows_at(shortest_digits(value), shortest_digits(uncertainty), digits, place)
+  }
+}
+
+spec fn Rounded.shows_at(
+  self,
+  value: Number,
+  uncertainty: Number,
+  digits: Int,
+  place: Int,
+) -> Bool {
+  (if uncertainty.digits == 0 { place == value.exponent } else { uncertainty.keeps(digits, place) })
+    and spells(@value, value.count_at(place), place - @exponent)
+    and spells(@uncertainty, uncertainty.count_at(place), place - @exponent)
+}
+
+// The decimal number that a float prints as. It's only asked of finite ones.
+spec fn shortest_digits(x: F64) -> Number {
+  (digits, exponent) = x.decimal_digits() else (0, 0)
+  Number { digits, exponent }
+}
+
+// The nearest whole number of units of 10^place. A tie goes away from zero.
+spec fn Number.count_at(self, place: Int) -> Int {
+  // Rounding never moves a number by more than half a unit.
+  claim if place > @exponent {
+    2 * (result * pow10(place - @exponent) - @digits).abs() <= pow10(place - @exponent)
+  }
+
+  if place <= @exponent { return @digits * pow10(@exponent - place) }
+  unit = pow10(place - @exponent)
+  size = (2 * @digits.abs() + unit) / (2 * unit)
+  if @digits < 0 { -size } else { size }
+}
+
+// Says whether rounding to this place leaves so many significant digits, and going on to the next
+// place would leave more.
+spec fn Number.keeps(self, digits: Int, place: Int) -> Bool {
+  pow10(digits - 1) <= @count_at(place).abs() < pow10(digits)
+    and @count_at(place - 1).abs() >= pow10(digits)
 }
 
 // Counts the characters after the decimal point.
-spec fn decimals_in(number: Str) -> Int {
+pub spec fn decimals_in(number: Str) -> Int {
   if number.bytes.find('.') is some(point) { number.size - point - 1 } else { 0 }
 }
 
@@ -60,6 +109,7 @@ spec fn without_point(number: [u8]) -> [u8] {
 
 // The number digits * 10^exponent. A place is a power of ten too, so hundredths are place -2.
 type Number { digits: Int, exponent: Int }
+  claim @digits.abs() < 100_000_000_000_000_000
 
 fn Number.of_float(x: F64) -> Number {
   (digits, exponent) = x.decimal_digits() else panic("a finite number has digits")
@@ -68,21 +118,30 @@ fn Number.of_float(x: F64) -> Number {
 
 // Returns the place of the first significant digit, or none for zero.
 fn Number.first_place(self) -> Int? {
+  claim result
+    == if @digits == 0 { none } else { some(@exponent + decimal(@digits.abs()).size - 1) }
+
   if @digits == 0 { none } else { @exponent + "{@digits.abs()}".size - 1 }
 }
 
 // Returns the place to round to, to be left with so many significant digits.
 fn Number.last_place(self, digits: Digits) -> Int {
+  claim @keeps(digits, result)
+
   first = @first_place() else panic("zero has no significant digits")
   place = first - digits + 1
 
   // Rounding may carry into a new digit, and then 0.0996 is 0.10, not 0.100.
-  if @rounded(place).first_place() == first { place } else { place + 1 }
+  rounded = @rounded(place)
+  proof rounding_may_carry(self, digits, place)
+  proof count_has_digits(rounded, place, digits)
+  if rounded.first_place() == first { place } else { place + 1 }
 }
 
 // Returns the nearest multiple of 10^place. A tie goes away from zero.
 fn Number.rounded(self, place: Int) -> Number {
   claim result.exponent >= place
+  claim result.digits * pow10(result.exponent - place) == @count_at(place)
   claim if place <= @exponent { result == self }
   claim if 0 < place - @exponent <= 17 {
     result.exponent == place
@@ -92,6 +151,12 @@ fn Number.rounded(self, place: Int) -> Number {
 
   extra = place - @exponent
   if extra <= 0 { return self }
+  proof pow10_is_power(extra)
+  prove if extra > 17 { @count_at(place) == 0 } by {
+    pow10_grows(18, extra)
+    prove pow10(18) == 1_000_000_000_000_000_000
+  }
+
   if extra > 17 { return Number { digits: 0, exponent: place } }
 
   unit = Int.pow(10, extra)

@@ -45,3 +45,95 @@ proof fn point_inserted(sign: [u8], digits: [u8], point: Int) {
   claim without_point(text) == sign + digits
   claim text.starts_with("-") == (sign == "-")
 }
+
+proof fn pow10_is_power(n: Int) { claim pow10(n) == Int(10).power(n) }
+
+proof fn digit_count(n: Int) {
+  require n > 0
+
+  claim pow10(decimal(n).size - 1) <= n < pow10(decimal(n).size)
+}
+
+// A number that ends at or before a place has as many digits down to there as its first place says.
+proof fn count_has_digits(number: Number, place: Int, digits: Int) {
+  require number.exponent >= place, digits >= 1
+
+  spec count = (number.digits * pow10(number.exponent - place)).abs()
+  claim (pow10(digits - 1) <= count < pow10(digits))
+    == (number.digits != 0
+      and number.exponent + decimal(number.digits.abs()).size == place + digits)
+
+  if number.digits != 0 {
+    size = decimal(number.digits.abs()).size
+    zeros = number.exponent - place
+    scaled_digits(number.digits.abs(), zeros)
+    prove count == number.digits.abs() * pow10(zeros)
+    if size + zeros < digits { pow10_grows(size + zeros, digits - 1) }
+    if size + zeros > digits { pow10_grows(digits, size + zeros - 1) }
+  }
+}
+
+proof fn scaled_digits(n: Int, zeros: Int) {
+  require n > 0, zeros >= 0
+
+  claim pow10(decimal(n).size + zeros - 1) <= n * pow10(zeros) < pow10(decimal(n).size + zeros)
+
+  digit_count(n)
+  pow10_of_sum(decimal(n).size - 1, zeros)
+  pow10_of_sum(decimal(n).size, zeros)
+}
+
+// If a number has `size` digits down to a place, rounding there keeps that many or carries into 1
+// followed by zeros.
+proof fn count_bounds(number: Number, place: Int, size: Int) {
+  require number.digits != 0, size >= 1
+  require number.exponent + decimal(number.digits.abs()).size == place + size
+
+  claim pow10(size - 1) <= number.count_at(place).abs() <= pow10(size)
+
+  n = number.digits.abs()
+  if place <= number.exponent {
+    scaled_digits(n, number.exponent - place)
+    prove number.count_at(place).abs() == n * pow10(number.exponent - place)
+  } else {
+    digit_count(n)
+    pow10_of_sum(size - 1, place - number.exponent)
+    pow10_of_sum(size, place - number.exponent)
+    quotient_bounds(n, pow10(place - number.exponent), pow10(size - 1), pow10(size))
+  }
+}
+
+proof fn quotient_bounds(n: Int, unit: Int, low: Int, high: Int) {
+  require unit > 0, low >= 0, low * unit <= n < high * unit
+
+  claim low <= (2 * n + unit) / (2 * unit) <= high
+}
+
+proof fn carried_quotient(n: Int, unit: Int, count: Int) {
+  require unit > 0, n >= 0, (2 * n + unit) / (2 * unit) == 10 * count
+
+  claim (2 * n + 10 * unit) / (2 * (10 * unit)) == count
+}
+
+// Of the place of a number's last wanted digit and the one before, one leaves that many digits.
+proof fn rounding_may_carry(number: Number, digits: Int, place: Int) {
+  require number.digits != 0, digits >= 1
+  require number.exponent + decimal(number.digits.abs()).size == place + digits
+
+  claim pow10(digits - 1) <= number.count_at(place).abs()
+  claim number.keeps(
+    digits,
+    if number.count_at(place).abs() < pow10(digits) { place } else { place + 1 },
+  )
+
+  count_bounds(number, place, digits)
+  count_bounds(number, place - 1, digits + 1)
+  n = number.digits.abs()
+  if place <= number.exponent {
+    scaled_digits(n, number.exponent - place)
+    prove number.count_at(place).abs() == n * pow10(number.exponent - place)
+  } else if number.count_at(place).abs() == pow10(digits) {
+    carried_quotient(n, pow10(place - number.exponent), pow10(digits - 1))
+    prove number.count_at(place + 1).abs() == pow10(digits - 1)
+  }
+}
