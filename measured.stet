@@ -133,10 +133,30 @@ pub fn Measurement.rounded(self, digits: Digits = 2) -> Rounded {
 // Prints as "9.812 ± 0.034", with so many significant digits of uncertainty, and the value rounded
 // to the same place. A formula that's too curved says so, for a caller who didn't think to ask.
 pub fn Measurement.format(self, digits: Digits = 2) -> Text {
+  claim @prints_as(result, digits)
+
   warning = if @is_too_curved() { " (too curved to trust)" } else { "" }
   "{@rounded(digits)}{warning}"
 }
 
 pub Measurement is Shown {
-  fn text(self) -> Text { @format() }
+  fn text(self) -> Text {
+    claim @prints_as(result, 2)
+
+    @format()
+  }
+}
+
+// Says whether the text is the two rounded numbers, with the warning just if the formula is
+// flagged.
+pub spec fn Measurement.prints_as(self, text: Str, digits: Digits) -> Bool {
+  shown = @rounded(digits)
+  both = shown.value.bytes + " ± " + shown.uncertainty
+  numbers = if shown.exponent == 0 {
+    both
+  } else {
+    "(" + both + ")e" + signed_decimal(shown.exponent)
+  }
+
+  text == if @is_too_curved() { numbers + " (too curved to trust)" } else { numbers }
 }

@@ -36,6 +36,23 @@ test "large and small numbers share an exponent" {
   expect printed(5e-324, 5e-324) == "(5.0 ± 5.0)e-324"
 }
 
+test "an exponent is shared from a million up, if the numbers are rounded to tens or more" {
+  expect printed(999_994.0, 120.0) == "999990 ± 120"
+  expect printed(999_995.0, 120.0) == "(1.00000 ± 0.00012)e6"
+  expect printed(-1e6, 120.0) == "(-1.00000 ± 0.00012)e6"
+  expect printed(1e6, 99.0) == "1000000 ± 99"
+  expect printed(1e15, 99.0) == "1000000000000000 ± 99"
+  expect printed(5.0, 990_000.0) == "0 ± 990000"
+  expect printed(5.0, 1e6) == "(0.0 ± 1.0)e6"
+}
+
+test "an exponent is shared if both numbers are under 0.0001" {
+  expect printed(0.000099, 0.000012) == "(9.9 ± 1.2)e-5"
+  expect printed(0.0000996, 0.000012) == "0.000100 ± 0.000012"
+  expect printed(0.00001, 0.0001) == "0.00001 ± 0.00010"
+  expect printed(-0.0001, 1e-9) == "-0.0001000000 ± 0.0000000010"
+}
+
 test "a value with no uncertainty is printed in full" {
   x = reading("x", 9.81, 0.02)
   expect "{x.minus(x)}" == "0 ± 0"
@@ -50,6 +67,21 @@ test "the caller can choose the number of digits" {
 
 test "a formula that's too curved says so" {
   expect "{reading("x", 0.0, 0.1).cos()}" == "1 ± 0 (too curved to trust)"
+}
+
+test "the warning comes with any number of digits, and only for a flagged formula" {
+  digits = each(1..=17)
+  scale = each(1.0, 1e-20)
+  sharp = reading("x", 1.0, 0.5).exp().times(scale)
+  gentle = reading("x", 1.0, 0.05).exp().times(scale)
+  expect sharp.format(digits) == "{sharp.rounded(digits)} (too curved to trust)"
+  expect gentle.format(digits) == "{gentle.rounded(digits)}"
+}
+
+test "rounded has two digits unless it's asked for more" {
+  x = reading("x", 0.1, 0.3)
+  expect "{x.rounded()}" == "0.10 ± 0.30"
+  expect "{x.rounded(17)}" == "0.10000000000000000 ± 0.30000000000000000"
 }
 
 fn decimals(number: Str) -> Int { number.cut('.').1?.size else 0 }
