@@ -47,7 +47,11 @@ pub fn of_source(name: Str, uncertainty: F64) -> Trials {
   trials
 }
 
-pub fn Trial.outcome(self, value: F64) -> F64 { value + (@shift + @excess) }
+pub fn Trial.outcome(self, value: F64) -> F64 {
+  // Adding 0 would turn -0 into 0, which takes atan2 from -pi to pi.
+  change = @shift + @excess
+  if change == 0.0 { value } else { value + change }
+}
 
 // Completes an operation's predicted trial, given what it actually came to. `operand_noise` is how
 // much of the difference its operands' rounding could explain.

@@ -1,4 +1,5 @@
 import measured { exact, mean, reading, readings }
+import ./operations { Function, Operation }
 
 test "a gentle curve passes, and a sharp one is flagged" {
   gentle = reading("x", 1.0, 0.1)
@@ -102,4 +103,24 @@ test "a flag lasts while the curve matters" {
 test "a formula that plausible readings would overflow is flagged" {
   expect reading("x", 0.0, 1e308).plus(1).is_too_curved()
   expect reading("x", 700.0, 10.0).exp().linearity_error() is none
+}
+
+test "a formula of exact numbers is never flagged" {
+  numbers = [0.0, -0.0, 5e-324, 0.3, -0.3, 1.0, -1.0, 2.0, -2.0, 1e300, -1e300]
+  for x in numbers {
+    for f in Function.all {
+      if f.apply(exact(x)) returns y { expect y.linearity_error() == 0.0 }
+    }
+
+    for y in numbers {
+      for operation in Operation.all {
+        if operation.apply(exact(x), exact(y)) returns z { expect z.linearity_error() == 0.0 }
+      }
+    }
+  }
+}
+
+test "an angle from a negative zero stays on its side of the jump" {
+  angle = exact(0.0).negated().atan2(reading("x", -1.0, 0.01))
+  expect angle.value < 0.0 and not angle.is_too_curved()
 }
