@@ -76,8 +76,11 @@ fn run_trials(
     x = a.outcome(left.value)
     y = b.outcome(right.value)
     shift = left_slope.carry(a.shift) + right_slope.carry(b.shift)
-    dropped = left_slope.carry(a.dropped) + right_slope.carry(b.dropped)
-    if not shift.is_finite() or not dropped.is_finite() { continue }
+    if not shift.is_finite() { continue }
+
+    // What was dropped is only rounding, so the trial keeps its value even if that overflows.
+    var dropped = left_slope.carry(a.dropped) + right_slope.carry(b.dropped)
+    if not dropped.is_finite() { dropped = 0.0 }
 
     noise = left_slope.carry(trials.rounding_error(left.value, x)).abs()
       + right_slope.carry(trials.rounding_error(right.value, y)).abs()

@@ -124,3 +124,9 @@ test "an angle from a negative zero stays on its side of the jump" {
   angle = exact(0.0).negated().atan2(reading("x", -1.0, 0.01))
   expect angle.value < 0.0 and not angle.is_too_curved()
 }
+
+test "rounding that's magnified past the largest float isn't taken for a curve" {
+  x = reading("x", 0.0, 1e290)
+  zero = x.plus(1e300).minus(x).minus(1e300)
+  expect "{zero.times(1e30)}" == "0 ± 0"
+}
