@@ -158,11 +158,12 @@ fn slope_by_base(base: F64, exponent: F64) -> Slope {
 
   // Of the power and the one below it, either may be out of range when the other isn't.
   power = base.pow(exponent)
-  if power.abs() < F64.smallest_normal() and base.abs() < 1.0 {
-    return Slope { rise: exponent * base.pow(exponent - 1.0) }
-  }
+  rise = exponent * power
+  is_too_small = power.abs() < F64.smallest_normal() and base.abs() < 1.0
+  is_too_large = not rise.is_finite() and base.abs() > 1.0
+  if is_too_small or is_too_large { return Slope { rise: exponent * base.pow(exponent - 1.0) } }
 
-  Slope { rise: exponent * power, run: base }
+  Slope { rise, run: base }
 }
 
 fn slope_by_exponent(base: F64, exponent: F64) -> Slope {

@@ -150,6 +150,8 @@ test "an exact power's slope" {
     (-1.0, 1e17, -1e17),
     (4.0, 0.5, 0.25),
     (1e-200, 2.0, 2e-200),
+    (1e154, 2.0, 2e154),
+    (-5e102, 3.0, 7.5e205),
     (5.0, 0.0, 0.0),
     (0.0, 0.0, 0.0),
     (0.0, 1.0, 1.0),
