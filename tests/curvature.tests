@@ -18,6 +18,16 @@ test "the linearity error of a square is near its true size" {
   expect y.is_too_curved(0.3) and not y.is_too_curved(0.4)
 }
 
+test "the flag goes up at a fifth of the uncertainty" {
+  // This formula's uncertainty is 1, and its linearity error is in proportion to the weight.
+  curve = reading("x", 0.0, 1.0).pow(2)
+  size = curve.linearity_error() else panic("a square has a value in every trial")
+  line = reading("y", 0.0, 1.0)
+  expect not line.plus(curve.times(0.1999 / size)).is_too_curved()
+  expect line.plus(curve.times(0.2001 / size)).is_too_curved()
+  expect line.plus(curve.times(1e-6)).is_too_curved(0.0) and not line.is_too_curved(0.0)
+}
+
 test "a flat point is flagged, though its uncertainty is zero" {
   x = reading("x", 0.0, 0.01)
   for y in [x.cos(), x.times(x), x.pow(3), x.times(x).sqrt(), x.times(reading("y", 0.0, 0.01))] {
