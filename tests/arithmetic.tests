@@ -80,6 +80,16 @@ test "a source whose influence fades away is no failure" {
   expect level.sensitivity("first") == 0.0 and is_close(level.uncertainty, 0.1)
 }
 
+test "a sensitivity that underflows fails just if its source still matters" {
+  // After one more step of 1e-200, this source moves the result by 1e-100.
+  faint = reading("faint", 0.0, 1e300).times(1e-200)
+  expect faint.times(1e-200) fails :out_of_range
+  expect exact(1e-200).times(faint) fails :out_of_range
+  expect faint.plus(reading("b", 0.0, 1e115)).times(1e-200) fails :out_of_range
+  expect is_close(faint.plus(reading("b", 0.0, 1e117)).times(1e-200).uncertainty, 1e-83)
+  expect reading("a", 0.0, 1.0).times(1e-200).times(1e-110).uncertainty == 1e-200 * 1e-110
+}
+
 test "a sum takes in every item" {
   count = each(0..10)
   total = sum(readings("mass", List.filled_by(count, i => F64(1 << i)), 0.5))

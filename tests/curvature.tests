@@ -1,4 +1,6 @@
 import measured { exact, mean, reading, readings }
+import sim
+import tasks
 import ./operations { Function, Operation }
 
 test "a gentle curve passes, and a sharp one is flagged" {
@@ -139,4 +141,31 @@ test "rounding that's magnified past the largest float isn't taken for a curve" 
   x = reading("x", 0.0, 1e290)
   zero = x.plus(1e300).minus(x).minus(1e300)
   expect "{zero.times(1e30)}" == "0 ± 0"
+}
+
+test "an error as small as a float's rounding isn't taken for a curve" {
+  f = each(Function.all)
+  for x in [-0.9999, -0.3, 0.3, 0.9999, 1.0001, 1.57, 3.14, 40.0] {
+    if not f.plain(x).is_finite() { continue }
+    for part in [1e-17, 1e-16, 1e-15, 1e-14] {
+      expect f.apply(reading("x", x, part * x.abs())).linearity_error() == 0.0
+    }
+  }
+}
+
+test "nor is the coarse rounding of the smallest floats" {
+  x = reading("x", 1e-320, 1e-321)
+  expect x.times(0.3).plus(x.divided_by(7)).minus(x.times(0.1)).linearity_error() == 0.0
+}
+
+test "errors that have canceled leave nothing for a later step to curve" {
+  (a, b) = (reading("a", 0.5, 0.1), reading("b", 0.25, 0.7))
+  zero = a.plus(b).minus(b).minus(a)
+  for y in [zero.pow(2), zero.abs(), zero.sqrt()] { expect "{y}" == "0 ± 0" }
+}
+
+test "a tolerance that's negative or not finite is the caller's mistake" {
+  sim.allow_panics(1)
+  tolerance = each(-0.1, F64.infinity(), F64.nan())
+  expect tasks.isolated(() => exact(1.0).is_too_curved(tolerance)) fails tasks.StopReport { .. }
 }

@@ -1,4 +1,4 @@
-import measured { Problem, exact, reading }
+import measured { Problem, exact, reading, readings }
 
 test "a reading depends on itself alone" {
   length = reading("length", 2.5, 0.1)
@@ -17,6 +17,17 @@ test "a bad number is refused" {
   expect reading("x", 1.0, bad) fails :not_finite
   expect exact(bad) fails :not_finite
   expect reading("x", 1.0, -0.1) fails :negative_uncertainty
+}
+
+test "an uncertainty of negative zero is plain zero" {
+  expect reading("x", 1.0, -0.0).uncertainty.bits() == 0
+}
+
+test "a series numbers its readings, and refuses a bad one" {
+  [first, second] = readings("mass", [1.5, 2.5], 0.1) else panic("expected two readings")
+  expect "{first.minus(reading("mass[0]", 1.5, 0.1))}" == "0 ± 0"
+  expect "{second.minus(reading("mass[1]", 2.5, 0.1))}" == "0 ± 0"
+  expect readings("mass", [1.5, F64.nan()], 0.1) fails :not_finite
 }
 
 test "a problem names what caused it" {
