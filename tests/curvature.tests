@@ -155,7 +155,8 @@ test "an error as small as a float's rounding isn't taken for a curve" {
 
 test "nor is the coarse rounding of the smallest floats" {
   x = reading("x", 1e-320, 1e-321)
-  expect x.times(0.3).plus(x.divided_by(7)).minus(x.times(0.1)).linearity_error() == 0.0
+  line = x.times(0.3).plus(x.divided_by(7)).minus(x.times(0.1))
+  expect line.linearity_error() == 0.0 and line.times(1e300).linearity_error() == 0.0
 }
 
 test "errors that have canceled leave nothing for a later step to curve" {
