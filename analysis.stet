@@ -22,9 +22,14 @@ pub fn Measurement.breakdown(self) -> List<Contribution> {
   }
 
   claim every i in 1..result.size { result[i - 1].uncertainty >= result[i].uncertainty }
+  claim every i in 1..result.size {
+    if result[i - 1].uncertainty == result[i].uncertainty { result[i - 1].name < result[i].name }
+  }
+
   claim every item in result { 0.0 <= item.uncertainty <= @uncertainty }
   claim every item in result { 0.0 <= item.share <= 1.0 }
   claim every item in result { item.sensitivity.is_finite() }
+  claim every item in result { @sensitivity(item.name) == item.sensitivity }
 
   contributions = @terms.map(term => Contribution {
     name: term.source.name,
