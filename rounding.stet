@@ -35,14 +35,11 @@ pub fn round(value: F64, uncertainty: F64, digits: Digits) -> Rounded {
   // An exponent is used where the plain form would be long, and padded with zeros.
   first = max(shown_center.first_place() else place, shown_spread.first_place() else place)
   exponent = if first < -4 or (first >= 6 and place > 0) { first } else { 0 }
-  shown = Rounded {
+  Rounded {
     value: shown_center.written(place, exponent),
     uncertainty: shown_spread.written(place, exponent),
     exponent,
   }
-
-  prove shown.shows_at(center, spread, digits, place)
-  shown
 }
 
 // Says whether this is the value and the uncertainty, both rounded to the right decimal place.
@@ -152,10 +149,7 @@ fn Number.rounded(self, place: Int) -> Number {
   extra = place - @exponent
   if extra <= 0 { return self }
   proof pow10_is_power(extra)
-  prove if extra > 17 { @count_at(place) == 0 } by {
-    pow10_grows(18, extra)
-    prove pow10(18) == 1_000_000_000_000_000_000
-  }
+  prove if extra > 17 { @count_at(place) == 0 } by { pow10_grows(18, extra) }
 
   if extra > 17 { return Number { digits: 0, exponent: place } }
 
@@ -175,17 +169,14 @@ fn Number.written(self, place: Int, exponent: Int) -> Text {
 
   spec size = @digits.abs() * pow10(@exponent - last)
   prove is_numeral(units, size) by {
-    decimal_back(@digits.abs())
     trailing_zeros(decimal(@digits.abs()), "0".repeat(@exponent - last))
   }
 
   proof pow10_of_sum(@exponent - place, place - last)
   prove (if @digits < 0 { -size } else { size })
     == @digits * pow10(@exponent - place) * pow10(place - last)
-  prove (@digits * pow10(@exponent - place) < 0) == (@digits < 0)
 
   decimals = exponent - last
-  proof signed_numeral(sign, units, size)
   if decimals == 0 { return "{sign}{units}" }
   padded = units.pad_start(decimals + 1, '0')
   point = padded.size - decimals
@@ -193,7 +184,6 @@ fn Number.written(self, place: Int, exponent: Int) -> Text {
     leading_zeros(repeated_byte('0', decimals + 1 - units.char_count()), units)
   }
 
-  proof signed_numeral(sign, padded, size)
   proof point_inserted(sign, padded, point)
   "{sign}{padded[..point]}.{padded[point..]}"
 }

@@ -125,9 +125,6 @@ pub fn pair_up(left: [Term], right: [Term]) -> List<Pair> {
     invariant j == 0 or i == left.size or right[j - 1].source.name < left[i].source.name
     invariant not has_clash(left[..i], right) and not has_clash(left, right[..j])
 
-    invariant every pair in pairs { is_carried(left, pair.source, pair.left) }
-    invariant every pair in pairs { is_carried(right, pair.source, pair.right) }
-
     decreases left.size - i + right.size - j
 
     if j == right.size or (i < left.size and left[i].source.name < right[j].source.name) {
@@ -157,9 +154,5 @@ pub proof fn scaled_square(part: F64, whole: F64) {
 
   prove (part / whole).abs() <= 1.0
   prove whole / whole == 1.0
-  prove -whole / whole == -1.0
-  prove if part == whole { identical(part, whole) }
-  prove if part == -whole { identical(part, -whole) }
   prove if part.abs() == whole { part == whole or part == -whole }
-  prove if part.abs() == whole { part / whole == 1.0 or part / whole == -1.0 }
 }

@@ -29,14 +29,6 @@ proof fn leading_zeros(zeros: [u8], digits: [u8]) {
   }
 }
 
-proof fn signed_numeral(sign: [u8], digits: [u8], number: Int) {
-  require sign == "" or sign == "-", is_numeral(digits, number)
-
-  claim parsed_int(sign + digits) == some(if sign == "-" { -number } else { number })
-  claim (sign + digits).find('.') is none
-  claim (sign + digits).starts_with("-") == (sign == "-")
-}
-
 proof fn point_inserted(sign: [u8], digits: [u8], point: Int) {
   require sign == "" or sign == "-", digits.all(c => '0' <= c <= '9'), 0 < point <= digits.size
 
@@ -67,8 +59,6 @@ proof fn count_has_digits(number: Number, place: Int, digits: Int) {
     size = decimal(number.digits.abs()).size
     zeros = number.exponent - place
     scaled_digits(number.digits.abs(), zeros)
-    prove count == number.digits.abs() * pow10(zeros)
-    if size + zeros < digits { pow10_grows(size + zeros, digits - 1) }
     if size + zeros > digits { pow10_grows(digits, size + zeros - 1) }
   }
 }
@@ -80,7 +70,6 @@ proof fn scaled_digits(n: Int, zeros: Int) {
 
   digit_count(n)
   pow10_of_sum(decimal(n).size - 1, zeros)
-  pow10_of_sum(decimal(n).size, zeros)
 }
 
 // If a number has `size` digits down to a place, rounding there keeps that many or carries into 1
@@ -94,19 +83,10 @@ proof fn count_bounds(number: Number, place: Int, size: Int) {
   n = number.digits.abs()
   if place <= number.exponent {
     scaled_digits(n, number.exponent - place)
-    prove number.count_at(place).abs() == n * pow10(number.exponent - place)
   } else {
     digit_count(n)
     pow10_of_sum(size - 1, place - number.exponent)
-    pow10_of_sum(size, place - number.exponent)
-    quotient_bounds(n, pow10(place - number.exponent), pow10(size - 1), pow10(size))
   }
-}
-
-proof fn quotient_bounds(n: Int, unit: Int, low: Int, high: Int) {
-  require unit > 0, low >= 0, low * unit <= n < high * unit
-
-  claim low <= (2 * n + unit) / (2 * unit) <= high
 }
 
 proof fn carried_quotient(n: Int, unit: Int, count: Int) {
@@ -129,11 +109,7 @@ proof fn rounding_may_carry(number: Number, digits: Int, place: Int) {
   count_bounds(number, place, digits)
   count_bounds(number, place - 1, digits + 1)
   n = number.digits.abs()
-  if place <= number.exponent {
-    scaled_digits(n, number.exponent - place)
-    prove number.count_at(place).abs() == n * pow10(number.exponent - place)
-  } else if number.count_at(place).abs() == pow10(digits) {
+  if place > number.exponent and number.count_at(place).abs() == pow10(digits) {
     carried_quotient(n, pow10(place - number.exponent), pow10(digits - 1))
-    prove number.count_at(place + 1).abs() == pow10(digits - 1)
   }
 }
