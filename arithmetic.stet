@@ -14,11 +14,19 @@ pub Measurement is Operand {
 }
 
 pub F64 is Operand {
-  fn measurement(self) -> Measurement { exact(self) }
+  fn measurement(self) -> Measurement {
+    claim if succeeds { result.value == self and result.is_exact() }
+
+    exact(self)
+  }
 }
 
 pub Int is Operand {
-  fn measurement(self) -> Measurement { exact(F64(self)) }
+  fn measurement(self) -> Measurement {
+    claim if succeeds { result.value == F64(self) and result.is_exact() }
+
+    exact(F64(self))
+  }
 }
 
 pub fn Measurement.plus(self, other: any Operand) -> Measurement fails Problem {

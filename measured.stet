@@ -52,6 +52,11 @@ pub type Measurement {
 // Says whether this was worked out from the named reading.
 pub spec fn Measurement.has_source(self, name: Str) -> Bool { sources.has_name(@terms, name) }
 
+// Says whether this has no uncertainty and no sources.
+pub spec fn Measurement.is_exact(self) -> Bool {
+  @uncertainty == 0.0 and every name: Text { not @has_source(name) }
+}
+
 // Says whether this has just the sources that the other has.
 pub spec fn Measurement.has_sources_of(self, other: Measurement) -> Bool {
   every name: Text { @has_source(name) == other.has_source(name) }
@@ -99,10 +104,7 @@ pub fn readings(name: Str, values: [F64], uncertainty: F64) -> List<Measurement>
 // Returns a number that has no error, such as a count or a defined constant.
 pub fn exact(value: F64) -> Measurement fails Problem {
   claim succeeds == value.is_finite()
-  claim if succeeds { result.value == value and result.uncertainty == 0.0 }
-  claim if succeeds {
-    every name: Text { not result.has_source(name) }
-  }
+  claim if succeeds { result.value == value and result.is_exact() }
 
   if not value.is_finite() { fail :not_finite }
   Measurement { value, uncertainty: 0.0, terms: [], trials: trials.unmoved }

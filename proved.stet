@@ -1,5 +1,5 @@
 // Laws that span several calls. This file is only here for its proofs, and users can't import it.
-import ./measured { Measurement }
+import ./measured { Measurement, Operand }
 
 pub fn minus_itself(m: Measurement) -> Measurement {
   claim succeeds and result.value == 0.0 and result.uncertainty == 0.0
@@ -13,4 +13,14 @@ pub proof fn different_readings_are_never_merged(a: Measurement, b: Measurement)
 
   claim a.plus(b) fails _ and a.minus(b) fails _ and a.times(b) fails _ and a.divided_by(b) fails _
   claim a.pow(b) fails _ and a.hypot(b) fails _ and a.atan2(b) fails _
+}
+
+// A generic function's claims are proved only for the types that it's called with, so these call
+// every operation with every kind of operand.
+pub fn with_each_operand(a: Measurement, b: Measurement, x: F64, n: Int) -> List<Measurement> {
+  each_operation(a, b) + each_operation(a, x) + each_operation(a, n)
+}
+
+fn each_operation(a: Measurement, b: any Operand) -> List<Measurement> {
+  [a.plus(b), a.minus(b), a.times(b), a.divided_by(b), a.pow(b), a.hypot(b), a.atan2(b)]
 }
