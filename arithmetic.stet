@@ -30,12 +30,14 @@ pub Int is Operand {
 }
 
 pub fn Measurement.plus(self, other: any Operand) -> Measurement fails Problem {
+  claim if succeeds { result.value == @value + other.measurement().value }
   claim if succeeds { result.joins_sources(self, other.measurement()) }
 
   combine(self, other.measurement(), (a, b) => a + b, Slope { rise: 1.0 }, Slope { rise: 1.0 })
 }
 
 pub fn Measurement.minus(self, other: any Operand) -> Measurement fails Problem {
+  claim if succeeds { result.value == @value - other.measurement().value }
   claim if succeeds { result.joins_sources(self, other.measurement()) }
 
   subtrahend = other.measurement()
@@ -51,6 +53,7 @@ fn Measurement.canceled(self) -> Measurement {
 }
 
 pub fn Measurement.times(self, other: any Operand) -> Measurement fails Problem {
+  claim if succeeds { result.value == @value * other.measurement().value }
   claim if succeeds { result.joins_sources(self, other.measurement()) }
 
   factor = other.measurement()
@@ -59,6 +62,7 @@ pub fn Measurement.times(self, other: any Operand) -> Measurement fails Problem 
 
 pub fn Measurement.divided_by(self, other: any Operand) -> Measurement fails Problem {
   claim if other.measurement() returns m { (fails :division_by_zero) == (m.value == 0.0) }
+  claim if succeeds { result.value == @value / other.measurement().value }
   claim if succeeds { result.joins_sources(self, other.measurement()) }
 
   divisor = other.measurement()
@@ -70,6 +74,7 @@ pub fn Measurement.divided_by(self, other: any Operand) -> Measurement fails Pro
 }
 
 pub fn Measurement.negated(self) -> Measurement fails Problem {
+  claim if succeeds { result.value == -@value }
   claim if succeeds { result.has_sources_of(self) }
 
   @times(-1.0)

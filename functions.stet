@@ -4,6 +4,7 @@ part of measured
 
 pub fn Measurement.sqrt(self) -> Measurement fails Problem {
   claim (fails :outside_domain("sqrt")) == (@value < 0.0)
+  claim if succeeds { result.value == @value.sqrt() }
   claim if succeeds { result.has_sources_of(self) }
 
   if @value < 0.0 { fail :outside_domain("sqrt") }
@@ -11,18 +12,21 @@ pub fn Measurement.sqrt(self) -> Measurement fails Problem {
 }
 
 pub fn Measurement.cbrt(self) -> Measurement fails Problem {
+  claim if succeeds { result.value == @value.cbrt() }
   claim if succeeds { result.has_sources_of(self) }
 
   @apply("cbrt", x => x.cbrt(), one_over(3.0 * @value.cbrt().powi(2)))
 }
 
 pub fn Measurement.abs(self) -> Measurement fails Problem {
+  claim if succeeds { result.value == @value.abs() }
   claim if succeeds { result.has_sources_of(self) }
 
   @apply("abs", x => x.abs(), if @value == 0.0 { no_slope } else { Slope { rise: @value.sign() } })
 }
 
 pub fn Measurement.exp(self) -> Measurement fails Problem {
+  claim if succeeds { result.value == @value.exp() }
   claim if succeeds { result.has_sources_of(self) }
 
   @apply("exp", x => x.exp(), Slope { rise: @value.exp() })
@@ -30,6 +34,7 @@ pub fn Measurement.exp(self) -> Measurement fails Problem {
 
 pub fn Measurement.ln(self) -> Measurement fails Problem {
   claim (fails :outside_domain("ln")) == (@value <= 0.0)
+  claim if succeeds { result.value == @value.ln() }
   claim if succeeds { result.has_sources_of(self) }
 
   if @value <= 0.0 { fail :outside_domain("ln") }
@@ -38,6 +43,7 @@ pub fn Measurement.ln(self) -> Measurement fails Problem {
 
 pub fn Measurement.log2(self) -> Measurement fails Problem {
   claim (fails :outside_domain("log2")) == (@value <= 0.0)
+  claim if succeeds { result.value == @value.log2() }
   claim if succeeds { result.has_sources_of(self) }
 
   if @value <= 0.0 { fail :outside_domain("log2") }
@@ -46,6 +52,7 @@ pub fn Measurement.log2(self) -> Measurement fails Problem {
 
 pub fn Measurement.log10(self) -> Measurement fails Problem {
   claim (fails :outside_domain("log10")) == (@value <= 0.0)
+  claim if succeeds { result.value == @value.log10() }
   claim if succeeds { result.has_sources_of(self) }
 
   if @value <= 0.0 { fail :outside_domain("log10") }
@@ -53,18 +60,21 @@ pub fn Measurement.log10(self) -> Measurement fails Problem {
 }
 
 pub fn Measurement.sin(self) -> Measurement fails Problem {
+  claim if succeeds { result.value == @value.sin_full_range() }
   claim if succeeds { result.has_sources_of(self) }
 
   @apply("sin", x => x.sin_full_range(), Slope { rise: @value.cos_full_range() })
 }
 
 pub fn Measurement.cos(self) -> Measurement fails Problem {
+  claim if succeeds { result.value == @value.cos_full_range() }
   claim if succeeds { result.has_sources_of(self) }
 
   @apply("cos", x => x.cos_full_range(), Slope { rise: -@value.sin_full_range() })
 }
 
 pub fn Measurement.tan(self) -> Measurement fails Problem {
+  claim if succeeds { result.value == @value.tan() }
   claim if succeeds { result.has_sources_of(self) }
 
   @apply("tan", x => x.tan(), one_over_square(@value.cos_full_range()))
@@ -72,6 +82,7 @@ pub fn Measurement.tan(self) -> Measurement fails Problem {
 
 pub fn Measurement.asin(self) -> Measurement fails Problem {
   claim (fails :outside_domain("asin")) == not (-1.0 <= @value <= 1.0)
+  claim if succeeds { result.value == @value.asin() }
   claim if succeeds { result.has_sources_of(self) }
 
   if @value.abs() > 1.0 { fail :outside_domain("asin") }
@@ -80,6 +91,7 @@ pub fn Measurement.asin(self) -> Measurement fails Problem {
 
 pub fn Measurement.acos(self) -> Measurement fails Problem {
   claim (fails :outside_domain("acos")) == not (-1.0 <= @value <= 1.0)
+  claim if succeeds { result.value == @value.acos() }
   claim if succeeds { result.has_sources_of(self) }
 
   if @value.abs() > 1.0 { fail :outside_domain("acos") }
@@ -87,30 +99,35 @@ pub fn Measurement.acos(self) -> Measurement fails Problem {
 }
 
 pub fn Measurement.atan(self) -> Measurement fails Problem {
+  claim if succeeds { result.value == @value.atan() }
   claim if succeeds { result.has_sources_of(self) }
 
   @apply("atan", x => x.atan(), one_over_square(@value.hypot(1.0)))
 }
 
 pub fn Measurement.sinh(self) -> Measurement fails Problem {
+  claim if succeeds { result.value == @value.sinh() }
   claim if succeeds { result.has_sources_of(self) }
 
   @apply("sinh", x => x.sinh(), Slope { rise: @value.cosh() })
 }
 
 pub fn Measurement.cosh(self) -> Measurement fails Problem {
+  claim if succeeds { result.value == @value.cosh() }
   claim if succeeds { result.has_sources_of(self) }
 
   @apply("cosh", x => x.cosh(), Slope { rise: @value.sinh() })
 }
 
 pub fn Measurement.tanh(self) -> Measurement fails Problem {
+  claim if succeeds { result.value == @value.tanh() }
   claim if succeeds { result.has_sources_of(self) }
 
   @apply("tanh", x => x.tanh(), one_over_square(@value.cosh()))
 }
 
 pub fn Measurement.asinh(self) -> Measurement fails Problem {
+  claim if succeeds { result.value == @value.asinh() }
   claim if succeeds { result.has_sources_of(self) }
 
   @apply("asinh", x => x.asinh(), one_over(@value.hypot(1.0)))
@@ -118,6 +135,7 @@ pub fn Measurement.asinh(self) -> Measurement fails Problem {
 
 pub fn Measurement.acosh(self) -> Measurement fails Problem {
   claim (fails :outside_domain("acosh")) == (@value < 1.0)
+  claim if succeeds { result.value == @value.acosh() }
   claim if succeeds { result.has_sources_of(self) }
 
   if @value < 1.0 { fail :outside_domain("acosh") }
@@ -126,6 +144,7 @@ pub fn Measurement.acosh(self) -> Measurement fails Problem {
 
 pub fn Measurement.atanh(self) -> Measurement fails Problem {
   claim (fails :outside_domain("atanh")) == not (-1.0 < @value < 1.0)
+  claim if succeeds { result.value == @value.atanh() }
   claim if succeeds { result.has_sources_of(self) }
 
   if @value.abs() >= 1.0 { fail :outside_domain("atanh") }
@@ -139,6 +158,7 @@ pub fn Measurement.pow(self, power: any Operand) -> Measurement fails Problem {
       and (fails :outside_domain("pow")) == (@value < 0.0 and p.value != p.value.trunc())
   }
 
+  claim if succeeds { result.value == @value.pow(power.measurement().value) }
   claim if succeeds { result.joins_sources(self, power.measurement()) }
 
   exponent = power.measurement()
@@ -173,6 +193,7 @@ fn slope_by_exponent(base: F64, exponent: F64) -> Slope {
 
 // Returns the distance of the point (self, other) from the origin.
 pub fn Measurement.hypot(self, other: any Operand) -> Measurement fails Problem {
+  claim if succeeds { result.value == @value.hypot(other.measurement().value) }
   claim if succeeds { result.joins_sources(self, other.measurement()) }
 
   y = other.measurement()
@@ -186,6 +207,7 @@ pub fn Measurement.hypot(self, other: any Operand) -> Measurement fails Problem 
 
 // Returns the angle of the point (other, self), from -pi to pi. The origin has none.
 pub fn Measurement.atan2(self, other: any Operand) -> Measurement fails Problem {
+  claim if succeeds { result.value == @value.atan2(other.measurement().value) }
   claim if succeeds { result.joins_sources(self, other.measurement()) }
 
   x = other.measurement()

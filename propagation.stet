@@ -22,6 +22,7 @@ fn combine(
   left_slope: Slope,
   right_slope: Slope,
 ) -> Measurement fails Problem {
+  claim if succeeds { identical(result.value, f(left.value, right.value)) }
   claim if succeeds { result.joins_sources(left, right) }
   claim if succeeds { not left.clashes_with(right) }
 
