@@ -24,6 +24,9 @@
   sensitivities are all 0. A negative base needs an exponent that's whole and exact.
 - A call fails with `:out_of_range` if a sensitivity overflows, or if it underflows while its source
   still matters to the result. One that has faded to nothing becomes 0.
+- It also fails if a step on the way overflows, such as the sum inside a mean.
+- Values round as floats do. One that underflows becomes 0, and an `Int` operand beyond 2^53 becomes
+  the nearest float.
 - A trial that overflows counts as having no value. That's the one exception to rule 5: even a linear
   formula is flagged if plausible readings would take it past the largest float.
 - The sum of an empty list is exactly 0, and its mean fails.

@@ -64,28 +64,57 @@ is more than a fifth of its uncertainty or the formula has no value in some tria
 
 This judges the whole formula, so fifty gentle steps can add up to a flag, and `x.exp().ln()` gets
 none. It's an estimate: it doesn't see trouble beyond the trials, or a curve as faint as a float's
-rounding. With several sources it also varies with their names, which set the order of the trials.
-For a product of two readings that's within a half either way, in the 500 pairs that are tested.
+rounding, which can be any curve if an uncertainty is under about 1e-14 of its value. With several
+sources it also varies with their names, which set the order of the trials. For a product of two
+readings that's within a half either way, in the 500 pairs that are tested.
 
 ## What's proved
 
+The proofs cover operands that are a measurement, an `F64` or an `Int`, and calls that return.
+
+**Results**
 - A measurement minus itself never fails, and is exactly zero with no uncertainty.
-- Every value and uncertainty is finite, and no uncertainty is negative. `reading` accepts just the
-  numbers for which that holds, and keeps them as they were given.
+- The value of each operation and function is what the same one gives for plain floats.
+- Values, uncertainties, sensitivities, covariances and linearity errors are finite, and no
+  uncertainty is negative. `reading` and `exact` accept just the numbers for which that holds, and
+  keep them as they were given.
+- A correlation is from -1 to 1, and is none just if one of the results has no uncertainty.
+
+**Sources**
+- The result of every operation and function, and of `sum` and `mean`, has all the sources of its
+  operands, and no others.
 - A breakdown lists each of a result's sources exactly once, and nothing else, from the largest
-  contribution to the smallest. A sum, difference, product or quotient of two measurements has all
-  the sources of both, and no others.
-- The value and the uncertainty that `rounded` returns have the same number of digits after the
-  decimal point.
+  contribution to the smallest, with ties in order of name. Each share is from 0 to 1.
+  `sensitivity` knows just those sources, and agrees with the breakdown.
+- If two measurements hold different readings that have one name, every operation on the two fails.
+  `correlation` and `covariance` report a name clash just then.
+
+**Refusals**
+- `sqrt`, `ln`, `log2`, `log10`, `asin`, `acos`, `acosh`, `atanh` and `pow` fail with
+  `:outside_domain` just where they're undefined. `divided_by` and `pow` fail with
+  `:division_by_zero` just for a divisor of 0, or a negative power of 0. An empty list has no mean.
+
+**Printing**
+- `rounded` gives the value and the uncertainty rounded to the same decimal place, on either side of
+  the point. It's the place that leaves the uncertainty with `digits` significant digits, or if
+  there's no uncertainty, the value's last. Each text spells the nearest number at that place, with
+  a tie going away from zero. The proof starts from the decimal digits that Stet gives for a float.
+- `format` and `"{m}"` print those two numbers and their exponent, and add the warning just if
+  `is_too_curved()`.
 
 ## What's only tested
 
-- Values, sensitivities, uncertainties, shares and correlations. They're compared with finite
-  differences, with a plain model on generated formulas, and with example H.2 of the Guide to the
+- The sizes of sensitivities, uncertainties, shares, correlations and covariances, and the values of
+  `sum` and `mean`. They're compared with finite differences, with textbook derivatives on both
+  sides of zero, with a plain model on generated formulas, and with example H.2 of the Guide to the
   Expression of Uncertainty in Measurement.
-- That the other functions keep their sources, and which calls fail.
-- Which formulas are flagged, including that generated linear ones aren't.
-- That printing picks the right place and the nearest digits, also left of the decimal point.
+- That an operation succeeds when it has an answer, when it fails with `:no_slope` or
+  `:out_of_range`, and that `atan2` refuses the origin.
+- That no call panics, which is tried with readings at the ends of the float range.
+- Which formulas are flagged. The linearity error of each operation is compared with plain
+  arithmetic in the same trials, and generated linear formulas are never flagged, at scales from
+  1e-297 to 1e297.
+- How `readings` names a series, and when two printed numbers share an exponent.
 
 A negative or non-finite `tolerance`, or `digits` outside 1 to 17, is the caller's mistake. That's
 checked at run time, and panics.
