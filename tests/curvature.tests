@@ -170,3 +170,28 @@ test "a tolerance that's negative or not finite is the caller's mistake" {
   tolerance = each(-0.1, F64.infinity(), F64.nan())
   expect tasks.isolated(() => exact(1.0).is_too_curved(tolerance)) fails tasks.StopReport { .. }
 }
+
+test "a sharp curve stays flagged on top of a large number" {
+  // An optical clock's frequency, with a shift that goes as the square of a magnetic field.
+  shift = reading("field", 0.3, 0.4).pow(2)
+  frequency = shift.plus(429_228_004_229_873.0)
+  expect shift.is_too_curved()
+  expect frequency.is_too_curved() and frequency.minus(429_228_004_229_873.0).is_too_curved()
+}
+
+test "a sharp curve is flagged when it's added up in small steps" {
+  step = reading("x", 0.0, 0.001).pow(2)
+  var total = reading("start", 1e9, 0.001)
+  for _ in 0..10_000 { total = total.plus(step) }
+  expect total.is_too_curved()
+}
+
+test "a flat point is flagged, though floats can't show the curve" {
+  expect reading("tilt", 0.0, 1e-8).cos().is_too_curved()
+  expect reading("offset", 0.0, 1.0).hypot(1.5e8).is_too_curved()
+}
+
+test "a curve that's offset and then taken away leaves no flag" {
+  area = reading("a", 1.3, 0.1).times(reading("b", 0.7, 0.1))
+  expect not area.plus(273.15).minus(273.15).minus(area).is_too_curved()
+}
