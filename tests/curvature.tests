@@ -195,3 +195,8 @@ test "a curve that's offset and then taken away leaves no flag" {
   area = reading("a", 1.3, 0.1).times(reading("b", 0.7, 0.1))
   expect not area.plus(273.15).minus(273.15).minus(area).is_too_curved()
 }
+
+test "a point that goes to polar form and back hasn't curved" {
+  (x, y) = (reading("x", 0.0, 0.1), reading("y", 3.3, 0.1))
+  expect not x.hypot(y).times(y.atan2(x).cos()).minus(x).is_too_curved()
+}
