@@ -33,7 +33,7 @@ pub fn Measurement.plus(self, other: any Operand) -> Measurement fails Problem {
   claim if succeeds { result.value == @value + other.measurement().value }
   claim if succeeds { result.joins_sources(self, other.measurement()) }
 
-  combine(self, other.measurement(), (a, b) => a + b, Slope { rise: 1.0 }, Slope { rise: 1.0 })
+  combine(self, other.measurement(), (a, b) => a + b, (_, _) => rising, (_, _) => rising)
 }
 
 pub fn Measurement.minus(self, other: any Operand) -> Measurement fails Problem {
@@ -42,7 +42,7 @@ pub fn Measurement.minus(self, other: any Operand) -> Measurement fails Problem 
 
   subtrahend = other.measurement()
   if self == subtrahend { return @canceled() }
-  combine(self, subtrahend, (a, b) => a - b, Slope { rise: 1.0 }, Slope { rise: -1.0 })
+  combine(self, subtrahend, (a, b) => a - b, (_, _) => rising, (_, _) => falling)
 }
 
 // Returns this minus itself. That's zero even if a sensitivity is too small to compute with, and in
@@ -57,7 +57,7 @@ pub fn Measurement.times(self, other: any Operand) -> Measurement fails Problem 
   claim if succeeds { result.joins_sources(self, other.measurement()) }
 
   factor = other.measurement()
-  combine(self, factor, (a, b) => a * b, Slope { rise: factor.value }, Slope { rise: @value })
+  combine(self, factor, (a, b) => a * b, (_, b) => Slope { rise: b }, (a, _) => Slope { rise: a })
 }
 
 pub fn Measurement.divided_by(self, other: any Operand) -> Measurement fails Problem {
@@ -68,9 +68,13 @@ pub fn Measurement.divided_by(self, other: any Operand) -> Measurement fails Pro
   divisor = other.measurement()
   if divisor.value == 0.0 { fail :division_by_zero }
 
-  by_dividend = Slope { rise: 1.0, run: divisor.value }
-  by_divisor = Slope { rise: -@value / divisor.value, run: divisor.value }
-  combine(self, divisor, (a, b) => a / b, by_dividend, by_divisor)
+  combine(
+    self,
+    divisor,
+    (a, b) => a / b,
+    (_, b) => one_over(b),
+    (a, b) => Slope { rise: -a / b, run: b },
+  )
 }
 
 pub fn Measurement.negated(self) -> Measurement fails Problem {

@@ -8,28 +8,28 @@ pub fn Measurement.sqrt(self) -> Measurement fails Problem {
   claim if succeeds { result.has_sources_of(self) }
 
   if @value < 0.0 { fail :outside_domain("sqrt") }
-  @apply("sqrt", x => x.sqrt(), one_over(2.0 * @value.sqrt()))
+  @apply("sqrt", x => x.sqrt(), x => one_over(2.0 * x.sqrt()))
 }
 
 pub fn Measurement.cbrt(self) -> Measurement fails Problem {
   claim if succeeds { result.value == @value.cbrt() }
   claim if succeeds { result.has_sources_of(self) }
 
-  @apply("cbrt", x => x.cbrt(), one_over(3.0 * @value.cbrt().powi(2)))
+  @apply("cbrt", x => x.cbrt(), x => one_over(3.0 * x.cbrt().powi(2)))
 }
 
 pub fn Measurement.abs(self) -> Measurement fails Problem {
   claim if succeeds { result.value == @value.abs() }
   claim if succeeds { result.has_sources_of(self) }
 
-  @apply("abs", x => x.abs(), if @value == 0.0 { no_slope } else { Slope { rise: @value.sign() } })
+  @apply("abs", x => x.abs(), x => if x == 0.0 { no_slope } else { Slope { rise: x.sign() } })
 }
 
 pub fn Measurement.exp(self) -> Measurement fails Problem {
   claim if succeeds { result.value == @value.exp() }
   claim if succeeds { result.has_sources_of(self) }
 
-  @apply("exp", x => x.exp(), Slope { rise: @value.exp() })
+  @apply("exp", x => x.exp(), x => Slope { rise: x.exp() })
 }
 
 pub fn Measurement.ln(self) -> Measurement fails Problem {
@@ -38,7 +38,7 @@ pub fn Measurement.ln(self) -> Measurement fails Problem {
   claim if succeeds { result.has_sources_of(self) }
 
   if @value <= 0.0 { fail :outside_domain("ln") }
-  @apply("ln", x => x.ln(), one_over(@value))
+  @apply("ln", x => x.ln(), x => one_over(x))
 }
 
 pub fn Measurement.log2(self) -> Measurement fails Problem {
@@ -47,7 +47,7 @@ pub fn Measurement.log2(self) -> Measurement fails Problem {
   claim if succeeds { result.has_sources_of(self) }
 
   if @value <= 0.0 { fail :outside_domain("log2") }
-  @apply("log2", x => x.log2(), Slope { rise: 1.0 / F64(2).ln(), run: @value })
+  @apply("log2", x => x.log2(), x => Slope { rise: 1.0 / F64(2).ln(), run: x })
 }
 
 pub fn Measurement.log10(self) -> Measurement fails Problem {
@@ -56,28 +56,28 @@ pub fn Measurement.log10(self) -> Measurement fails Problem {
   claim if succeeds { result.has_sources_of(self) }
 
   if @value <= 0.0 { fail :outside_domain("log10") }
-  @apply("log10", x => x.log10(), Slope { rise: 1.0 / F64(10).ln(), run: @value })
+  @apply("log10", x => x.log10(), x => Slope { rise: 1.0 / F64(10).ln(), run: x })
 }
 
 pub fn Measurement.sin(self) -> Measurement fails Problem {
   claim if succeeds { result.value == @value.sin_full_range() }
   claim if succeeds { result.has_sources_of(self) }
 
-  @apply("sin", x => x.sin_full_range(), Slope { rise: @value.cos_full_range() })
+  @apply("sin", x => x.sin_full_range(), x => Slope { rise: x.cos_full_range() })
 }
 
 pub fn Measurement.cos(self) -> Measurement fails Problem {
   claim if succeeds { result.value == @value.cos_full_range() }
   claim if succeeds { result.has_sources_of(self) }
 
-  @apply("cos", x => x.cos_full_range(), Slope { rise: -@value.sin_full_range() })
+  @apply("cos", x => x.cos_full_range(), x => Slope { rise: -x.sin_full_range() })
 }
 
 pub fn Measurement.tan(self) -> Measurement fails Problem {
   claim if succeeds { result.value == @value.tan() }
   claim if succeeds { result.has_sources_of(self) }
 
-  @apply("tan", x => x.tan(), one_over_square(@value.cos_full_range()))
+  @apply("tan", x => x.tan(), x => one_over_square(x.cos_full_range()))
 }
 
 pub fn Measurement.asin(self) -> Measurement fails Problem {
@@ -86,7 +86,7 @@ pub fn Measurement.asin(self) -> Measurement fails Problem {
   claim if succeeds { result.has_sources_of(self) }
 
   if @value.abs() > 1.0 { fail :outside_domain("asin") }
-  @apply("asin", x => x.asin(), one_over(one_minus_square(@value).sqrt()))
+  @apply("asin", x => x.asin(), x => one_over(one_minus_square(x).sqrt()))
 }
 
 pub fn Measurement.acos(self) -> Measurement fails Problem {
@@ -95,42 +95,42 @@ pub fn Measurement.acos(self) -> Measurement fails Problem {
   claim if succeeds { result.has_sources_of(self) }
 
   if @value.abs() > 1.0 { fail :outside_domain("acos") }
-  @apply("acos", x => x.acos(), one_over(-one_minus_square(@value).sqrt()))
+  @apply("acos", x => x.acos(), x => one_over(-one_minus_square(x).sqrt()))
 }
 
 pub fn Measurement.atan(self) -> Measurement fails Problem {
   claim if succeeds { result.value == @value.atan() }
   claim if succeeds { result.has_sources_of(self) }
 
-  @apply("atan", x => x.atan(), one_over_square(@value.hypot(1.0)))
+  @apply("atan", x => x.atan(), x => one_over_square(x.hypot(1.0)))
 }
 
 pub fn Measurement.sinh(self) -> Measurement fails Problem {
   claim if succeeds { result.value == @value.sinh() }
   claim if succeeds { result.has_sources_of(self) }
 
-  @apply("sinh", x => x.sinh(), Slope { rise: @value.cosh() })
+  @apply("sinh", x => x.sinh(), x => Slope { rise: x.cosh() })
 }
 
 pub fn Measurement.cosh(self) -> Measurement fails Problem {
   claim if succeeds { result.value == @value.cosh() }
   claim if succeeds { result.has_sources_of(self) }
 
-  @apply("cosh", x => x.cosh(), Slope { rise: @value.sinh() })
+  @apply("cosh", x => x.cosh(), x => Slope { rise: x.sinh() })
 }
 
 pub fn Measurement.tanh(self) -> Measurement fails Problem {
   claim if succeeds { result.value == @value.tanh() }
   claim if succeeds { result.has_sources_of(self) }
 
-  @apply("tanh", x => x.tanh(), one_over_square(@value.cosh()))
+  @apply("tanh", x => x.tanh(), x => one_over_square(x.cosh()))
 }
 
 pub fn Measurement.asinh(self) -> Measurement fails Problem {
   claim if succeeds { result.value == @value.asinh() }
   claim if succeeds { result.has_sources_of(self) }
 
-  @apply("asinh", x => x.asinh(), one_over(@value.hypot(1.0)))
+  @apply("asinh", x => x.asinh(), x => one_over(x.hypot(1.0)))
 }
 
 pub fn Measurement.acosh(self) -> Measurement fails Problem {
@@ -139,7 +139,7 @@ pub fn Measurement.acosh(self) -> Measurement fails Problem {
   claim if succeeds { result.has_sources_of(self) }
 
   if @value < 1.0 { fail :outside_domain("acosh") }
-  @apply("acosh", x => x.acosh(), one_over((@value - 1.0).sqrt() * (@value + 1.0).sqrt()))
+  @apply("acosh", x => x.acosh(), x => one_over((x - 1.0).sqrt() * (x + 1.0).sqrt()))
 }
 
 pub fn Measurement.atanh(self) -> Measurement fails Problem {
@@ -148,7 +148,7 @@ pub fn Measurement.atanh(self) -> Measurement fails Problem {
   claim if succeeds { result.has_sources_of(self) }
 
   if @value.abs() >= 1.0 { fail :outside_domain("atanh") }
-  @apply("atanh", x => x.atanh(), one_over(one_minus_square(@value)))
+  @apply("atanh", x => x.atanh(), x => one_over(one_minus_square(x)))
 }
 
 // Raises this to a power. A negative base needs an exponent that's whole and exact.
@@ -165,11 +165,9 @@ pub fn Measurement.pow(self, power: any Operand) -> Measurement fails Problem {
   if @value == 0.0 and exponent.value < 0.0 { fail :division_by_zero }
   if @value < 0.0 and exponent.value != exponent.value.trunc() { fail :outside_domain("pow") }
 
-  by_base = slope_by_base(@value, exponent.value)
-  by_exponent = slope_by_exponent(@value, exponent.value)
-  @check_slope("pow", by_base)
-  exponent.check_slope("pow", by_exponent)
-  combine(self, exponent, (a, b) => a.pow(b), by_base, by_exponent)
+  @check_slope("pow", slope_by_base(@value, exponent.value))
+  exponent.check_slope("pow", slope_by_exponent(@value, exponent.value))
+  combine(self, exponent, (a, b) => a.pow(b), slope_by_base, slope_by_exponent)
 }
 
 fn slope_by_base(base: F64, exponent: F64) -> Slope {
@@ -197,12 +195,15 @@ pub fn Measurement.hypot(self, other: any Operand) -> Measurement fails Problem 
   claim if succeeds { result.joins_sources(self, other.measurement()) }
 
   y = other.measurement()
-  distance = @value.hypot(y.value)
-  by_x = if distance == 0.0 { no_slope } else { Slope { rise: @value / distance } }
-  by_y = if distance == 0.0 { no_slope } else { Slope { rise: y.value / distance } }
-  @check_slope("hypot", by_x)
-  y.check_slope("hypot", by_y)
-  combine(self, y, (a, b) => a.hypot(b), by_x, by_y)
+  @check_slope("hypot", distance_slope(@value, y.value))
+  y.check_slope("hypot", distance_slope(y.value, @value))
+  combine(self, y, (a, b) => a.hypot(b), distance_slope, (a, b) => distance_slope(b, a))
+}
+
+// The slope of hypot(x, y) by x.
+fn distance_slope(x: F64, y: F64) -> Slope {
+  distance = x.hypot(y)
+  if distance == 0.0 { no_slope } else { Slope { rise: x / distance } }
 }
 
 // Returns the angle of the point (other, self), from -pi to pi. The origin has none.
@@ -215,16 +216,24 @@ pub fn Measurement.atan2(self, other: any Operand) -> Measurement fails Problem 
   if distance == 0.0 { fail :outside_domain("atan2") }
   if not distance.is_finite() { fail :out_of_range }
 
-  by_y = Slope { rise: x.value / distance, run: distance }
-  by_x = Slope { rise: -@value / distance, run: distance }
-  combine(self, x, (a, b) => a.atan2(b), by_y, by_x)
+  combine(self, x, (a, b) => a.atan2(b), angle_slope, (a, b) => angle_slope(b, -a))
 }
 
-// Returns `f` of a measurement, given its slope at the value.
-fn Measurement.apply(self, name: Str, f: pure fn(F64) -> F64, slope: Slope) -> Measurement
-    fails Problem {
-  @check_slope(name, slope)
-  combine(self, exact(0.0), (x, _) => f(x), slope, Slope { rise: 0.0 })
+// The slope of atan2(y, x) by y. Its slope by x is the same, a quarter of a turn further on.
+fn angle_slope(y: F64, x: F64) -> Slope {
+  distance = y.hypot(x)
+  Slope { rise: x / distance, run: distance }
+}
+
+// Returns `f` of a measurement, given its slope at any point.
+fn Measurement.apply(
+  self,
+  name: Str,
+  f: pure fn(F64) -> F64,
+  slope: pure fn(F64) -> Slope,
+) -> Measurement fails Problem {
+  @check_slope(name, slope(@value))
+  combine(self, exact(0.0), (x, _) => f(x), (x, _) => slope(x), (_, _) => Slope { rise: 0.0 })
 }
 
 // Fails if the named function has no derivative, unless nothing moves this operand anyway.
@@ -233,6 +242,8 @@ fn Measurement.check_slope(self, name: Str, slope: Slope) fails Problem {
 }
 
 const no_slope = Slope { rise: 1.0, run: 0.0 }
+const rising = Slope { rise: 1.0 }
+const falling = Slope { rise: -1.0 }
 
 fn one_over(x: F64) -> Slope { Slope { rise: 1.0, run: x } }
 

@@ -7,7 +7,7 @@ part analysis, arithmetic, functions, propagation
 
 import ./rounding
 import ./sources { Pair, Source, Term }
-import ./trials { Trial, Trials }
+import ./trials { Estimate, Trial, Trials, finite_or_zero }
 
 // Why a call has no answer.
 pub type Problem =

@@ -14,20 +14,22 @@ fn Slope.carry(self, change: F64) -> F64 {
   if change == 0.0 or @run == 0.0 { 0.0 } else { @rise * (change / @run) }
 }
 
-// Returns `f` of two measurements, given its slopes at their values.
+// Returns `f` of two measurements, given its slope by each operand at any point.
 fn combine(
   left: Measurement,
   right: Measurement,
   f: pure fn(F64, F64) -> F64,
-  left_slope: Slope,
-  right_slope: Slope,
+  by_left: pure fn(F64, F64) -> Slope,
+  by_right: pure fn(F64, F64) -> Slope,
 ) -> Measurement fails Problem {
   claim if succeeds { identical(result.value, f(left.value, right.value)) }
   claim if succeeds { result.joins_sources(left, right) }
   claim if succeeds { not left.clashes_with(right) }
 
+  left_slope = by_left(left.value, right.value)
+  right_slope = by_right(left.value, right.value)
   var combined = propagate(f(left.value, right.value), left, right, left_slope, right_slope)
-  combined.trials = run_trials(combined, left, right, f, left_slope, right_slope)
+  combined.trials = run_trials(combined, left, right, f, by_left, by_right)
   combined
 }
 
@@ -64,9 +66,12 @@ fn run_trials(
   left: Measurement,
   right: Measurement,
   f: pure fn(F64, F64) -> F64,
-  left_slope: Slope,
-  right_slope: Slope,
+  by_left: pure fn(F64, F64) -> Slope,
+  by_right: pure fn(F64, F64) -> Slope,
 ) -> Trials {
+  left_slope = by_left(left.value, right.value)
+  right_slope = by_right(left.value, right.value)
+
   // A trial stays undefined unless it gets to the end of the loop.
   var tried: Trials = [trials.undefined; trials.count]
   for i, edit trial in tried {
@@ -79,19 +84,34 @@ fn run_trials(
     shift = left_slope.carry(a.shift) + right_slope.carry(b.shift)
     if not shift.is_finite() { continue }
 
-    // What was dropped is only rounding, so the trial keeps its value even if that overflows.
-    var dropped = left_slope.carry(a.dropped) + right_slope.carry(b.dropped)
-    if not dropped.is_finite() { dropped = 0.0 }
+    carried = Trial {
+      shift,
+      excess: finite_or_zero(left_slope.carry(a.excess) + right_slope.carry(b.excess)),
+      doubt: finite_or_zero(left_slope.carry(a.doubt).abs() + right_slope.carry(b.doubt).abs()),
+      dropped: finite_or_zero(left_slope.carry(a.dropped) + right_slope.carry(b.dropped)),
+    }
 
-    noise = left_slope.carry(trials.rounding_error(left.value, x)).abs()
-      + right_slope.carry(trials.rounding_error(right.value, y)).abs()
-    trial = Trial { shift, dropped }.compared_with(f(x, y), combined.value, noise)
+    from_left = estimate(a, left.value, left_slope, () => by_left(x, y))
+    from_right = estimate(b, right.value, right_slope, () => by_right(x, y))
+    trial = carried.compared_with(f(x, y), combined.value, from_left.plus(from_right))
 
     // Where the sensitivities have all canceled, any shift that's left is only rounding.
     if combined.uncertainty == 0.0 { trial.shift = 0.0 }
   }
 
   tried
+}
+
+// Estimates what one operand does to a trial, taking its slope to change evenly on the way.
+fn estimate(operand: Trial, value: F64, slope: Slope, end_slope: pure fn() -> Slope) -> Estimate {
+  change = operand.change()
+  straight = slope.carry(change)
+  bend = if change == 0.0 { 0.0 } else { (end_slope().carry(change) - straight) / 2.0 }
+  Estimate {
+    bend,
+    movement: finite_or_zero(straight.abs() + bend.abs()),
+    noise: slope.carry(trials.rounding_error(value, operand.outcome(value))).abs(),
+  }
 }
 
 fn pair_sources(left: Measurement, right: Measurement) -> List<Pair> fails Problem {

@@ -14,9 +14,11 @@ pub data Trial {
   shift: F64 = 0.0,
   // What they miss. It's infinite if the formula has no value in this trial.
   excess: F64 = 0.0,
+  // How much of the excess may only be rounding.
+  doubt: F64 = 0.0,
   // What has been left out of the excess so far, because rounding could explain it.
   dropped: F64 = 0.0,
-} where not shift.is_nan(), not excess.is_nan(), not dropped.is_nan()
+} where not shift.is_nan(), not excess.is_nan(), not doubt.is_nan(), not dropped.is_nan()
 
 pub type Trials = [Trial; count]
 
@@ -47,31 +49,78 @@ pub fn of_source(name: Str, uncertainty: F64) -> Trials {
   trials
 }
 
+pub fn Trial.change(self) -> F64 { @shift + @excess }
+
 pub fn Trial.outcome(self, value: F64) -> F64 {
   // Adding 0 would turn -0 into 0, which takes atan2 from -pi to pi.
-  change = @shift + @excess
-  if change == 0.0 { value } else { value + change }
+  if @change() == 0.0 { value } else { value + @change() }
 }
 
-// Completes an operation's predicted trial, given what it actually came to. `operand_noise` is how
-// much of the difference its operands' rounding could explain.
-pub fn Trial.compared_with(self, actual: F64, value: F64, operand_noise: F64) -> Trial {
-  excess = actual - value - @shift
-  if not excess.is_finite() { return undefined }
+// What an operation's slopes say about one of its trials. That's rough if the operation bends
+// sharply, but unlike the difference of two outcomes, it isn't rounded away by a large value.
+pub data Estimate {
+  // The excess that the operation adds to its operands'. It's exactly 0 for a linear one.
+  bend: F64,
+  // How far the operands move the outcome, before any of that cancels.
+  movement: F64,
+  // How far their rounding may move it.
+  noise: F64,
+}
+
+pub fn Estimate.plus(self, other: Estimate) -> Estimate {
+  Estimate {
+    bend: @bend + other.bend,
+    movement: @movement + other.movement,
+    noise: @noise + other.noise,
+  }
+}
+
+// A slight bend is estimated to within this part of the movement.
+const estimate_precision = 1e-6
+
+// Doubt is limited to this part of the movement, or to one step's rounding if that's more. It would
+// otherwise grow exponentially in a long calculation, and hide real curves.
+const most_doubt = 1e-9
+
+// Completes a trial that has been carried through an operation's slopes, given what it actually
+// came to.
+pub fn Trial.compared_with(self, actual: F64, value: F64, estimate: Estimate) -> Trial {
+  observed = actual - value - @shift
+  if not observed.is_finite() { return undefined }
+
+  noise = finite_or_zero(estimate.noise + rounding_error(value, actual))
+
+  // If the bend is too slight for the outcome to show, the estimate is the finer of the two.
+  estimated = finite_or_zero(@excess + estimate.bend)
+  is_slight = estimate.bend.abs() <= noise and estimated.is_near(observed, noise)
+  excess = if is_slight { estimated } else { observed }
+
+  var error = noise
+  if is_slight {
+    // A linear step adds no doubt but the rounding of the excess that it carries.
+    error = if excess == 0.0 { 0.0 } else { rounding_error(excess, 0.0) }
+    if estimate.bend != 0.0 { error += min(noise, estimate_precision * estimate.movement) }
+  }
+
+  doubt = finite_or_zero(min(@doubt + error, max(noise, most_doubt * estimate.movement)))
 
   // Rounding has to be dropped at the step that makes it. After a later step has canceled the
-  // uncertainty, as in (a + b) - b - a, it would look like a sharp curve.
-  noise = operand_noise + rounding_error(value, actual)
-  is_rounding = noise.is_finite() and excess.abs() <= noise
+  // uncertainty, as in ln(exp(x)) - x, it would look like a sharp curve.
+  is_rounding = excess.abs() <= doubt
 
   // In sin² + cos², a faint curve may have been dropped from one term and kept in the other.
   cancels_dropped = (excess + @dropped).abs() < @dropped.abs() / 2.0
 
   if is_rounding or cancels_dropped {
-    Trial { shift: @shift, dropped: @dropped + excess }
+    Trial { shift: @shift, doubt, dropped: finite_or_zero(@dropped + excess) }
   } else {
-    Trial { ..self, excess }
+    Trial { ..self, excess, doubt }
   }
+}
+
+// A trial keeps its value even if an estimate overflows, or a measure of its rounding does.
+pub fn finite_or_zero(x: F64) -> F64 {
+  if x.is_finite() { x } else { 0.0 }
 }
 
 // A generous bound on the rounding in a few operations on numbers of these sizes.

@@ -10,9 +10,9 @@ fn square(size: F64) -> Measurement { reading("x", 0.0, size).pow(2) }
 
 fn error_of(m: Measurement) -> F64 { m.linearity_error() else panic("a trial has no value") }
 
-fn is_multiple(m: Measurement, curve: Measurement, factor: F64) -> Bool {
+fn is_multiple(m: Measurement, curve: Measurement, factor: F64, tolerance: F64 = 1e-5) -> Bool {
   expected = factor.abs() * error_of(curve)
-  expected > 0.0 and error_of(m).is_near(expected, 1e-5 * expected)
+  expected > 0.0 and error_of(m).is_near(expected, tolerance * expected)
 }
 
 fn slope_of(m: Measurement) -> F64 { m.sensitivity("probe") else panic("the probe is a source") }
@@ -37,11 +37,14 @@ test "so does an operation, from either side" {
 
 test "a flat point's own curve is half its second derivative" {
   size = each(sizes)
+
+  // Floats just show these curves, so they're read from the outcomes, which have few digits.
+  tolerance = if 1e-7 <= size <= 1e-6 { 0.02 } else { 1e-5 }
   x = reading("x", 0.0, size)
-  expect is_multiple(x.cos(), square(size), 0.5)
-  expect is_multiple(x.cosh(), square(size), 0.5)
-  expect is_multiple(x.hypot(4), square(size), 0.125)
-  expect is_multiple(exact(4.0).hypot(x), square(size), 0.125)
+  expect is_multiple(x.cos(), square(size), 0.5, tolerance)
+  expect is_multiple(x.cosh(), square(size), 0.5, tolerance)
+  expect is_multiple(x.hypot(4), square(size), 0.125, tolerance)
+  expect is_multiple(exact(4.0).hypot(x), square(size), 0.125, tolerance)
 }
 
 type Decade = Int where -100 <= it <= 100
@@ -51,4 +54,10 @@ test "adding a number of any size changes no curve" (digits: i16, offset: Decade
   moved = curved.plus(F64.from_decimal(digits, offset))
   expect is_multiple(moved, curved, 1.0) and moved.is_too_curved()
   expect not moved.minus(curved).is_too_curved()
+}
+
+test "a long run of linear steps doesn't hide the curve that follows" {
+  var total = reading("start", 1e9, 0.001)
+  for _ in 0..10_000 { total = total.plus(0.1) }
+  expect is_multiple(total.plus(square(1e-9)), square(1e-9), 1.0)
 }
