@@ -115,3 +115,9 @@ test "a measurement with a faded source still cancels itself" {
 test "errors that each fit in a float may not fit together" {
   expect reading("a", 0.0, 1.5e308).plus(reading("b", 0.0, 1.5e308)) fails :out_of_range
 }
+
+test "a small sensitivity of a large value isn't lost on the way" {
+  large = reading("a", 0.0, 1.0).times(1e-250).plus(1e100)
+  expect is_close(large.pow(2).uncertainty, 2e-150)
+  expect is_close(exact(1e300).divided_by(large).uncertainty, 1e-150)
+}
