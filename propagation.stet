@@ -11,7 +11,16 @@ type Slope { rise: F64, run: F64 = 1.0 }
 // then nor does the result, whatever the slope. If there's no slope, `check_slope` has made sure
 // that the operand has no sensitivities to carry.
 fn Slope.carry(self, change: F64) -> F64 {
-  if change == 0.0 or @run == 0.0 { 0.0 } else { @rise * (change / @run) }
+  if change == 0.0 or @run == 0.0 { return 0.0 }
+
+  ratio = change / @run
+  if @run == 1.0 or F64.smallest_normal() <= ratio.abs() <= F64.max_value() { return @rise * ratio }
+
+  // The product may be in range though the ratio isn't, so the exponents are added up separately.
+  (rise, rise_exponent) = @rise.frexp()
+  (run, run_exponent) = @run.frexp()
+  (fraction, exponent) = change.frexp()
+  (rise * (fraction / run)).ldexp(rise_exponent + exponent - run_exponent)
 }
 
 // Returns `f` of two measurements, given its slope by each operand at any point.
