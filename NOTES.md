@@ -7,6 +7,16 @@
   when they happen to show the same number.
 - **How sharp a curve is too sharp?** The spec gives no threshold. Here a formula is flagged when it
   typically strays from its linear approximation by more than a fifth of its uncertainty.
+- **Is an estimate good enough for the flag?** It comes from 64 trials, with the limits that
+  README.md lists. The product of two readings of 1 ± 0.25 is flagged for 8% of names, and the angle
+  of the point (-1, 0.0025 ± 0.001) isn't flagged, though it jumps by 2 pi once in 160 times. More
+  trials would narrow both, at a cost in time and memory.
+- **Should a result say that floats have lost its digits?** Here it doesn't. The `exp` of -800 ± 1
+  prints as `0 ± 0`, and 0.03 ± 0.0001 plus 429228004229873 prints as `429228004229873.00000 ±
+  0.00010`, which is off by 300 uncertainties. Failing instead would also refuse harmless formulas,
+  such as 1 + exp(-800). A second printed warning wouldn't.
+- **Should a step that overflows fail the call, if the answer would fit?** Here it does, as with the
+  mean of 1e308 and 1e308. The failure is plain, and no instrument gives such numbers.
 
 ## Rules that must always hold
 1. A measurement minus itself is exactly zero, with no uncertainty.
@@ -14,7 +24,8 @@
 3. A result's sensitivity to a source is the slope of the whole formula, so shared errors add up or
    cancel as they really do.
 4. A printed value is rounded to the same decimal place as its uncertainty.
-5. A formula that curves too sharply is flagged, and a linear one never is.
+5. A formula that curves too sharply is flagged, within the limits that README.md lists. One whose
+   steps are all linear never is.
 6. No result is NaN or infinite. A call that has no answer fails, and says why.
 
 ## Other rules
@@ -26,9 +37,9 @@
   still matters to the result. One that has faded to nothing becomes 0.
 - It also fails if a step on the way overflows, such as the sum inside a mean.
 - Values round as floats do. One that underflows becomes 0, and an `Int` operand beyond 2^53 becomes
-  the nearest float.
-- A trial that overflows counts as having no value. That's the one exception to rule 5: even a linear
-  formula is flagged if plausible readings would take it past the largest float.
+  the nearest float, which is even.
+- A trial that overflows counts as having no value. So despite rule 5, a linear formula is flagged if
+  plausible readings would take it, or a step on the way, past the largest float.
 - The sum of an empty list is exactly 0, and its mean fails.
 - Printing rounds a float's shortest decimal digits, and a tie goes away from zero, so 1.005 becomes
   1.01. A value that rounds to zero has no sign.

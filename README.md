@@ -63,10 +63,15 @@ trials land from the linear prediction. A result is flagged, and says so when it
 is more than a fifth of its uncertainty or the formula has no value in some trial.
 
 This judges the whole formula, so fifty gentle steps can add up to a flag, and `x.exp().ln()` gets
-none. It's an estimate: it doesn't see trouble beyond the trials, or a curve as faint as a float's
-rounding, which can be any curve if an uncertainty is under about 1e-14 of its value. With several
-sources it also varies with their names, which set the order of the trials. For a product of two
-readings that's within a half either way, in the 500 pairs that are tested.
+none. A curve counts however small it is beside the value. But the flag is an estimate:
+- It misses what the trials don't land on, such as a pole or a jump beyond 2.4 uncertainties, or a
+  peak much narrower than the uncertainty.
+- It can miss a curve when floats run out of digits: if a step doesn't move the float that it's
+  given, as in the `sin` of 1e17 ± 1, or if the curve is left when far larger errors cancel.
+- It can take rounding for a curve when a formula's curves and uncertainty all cancel, as in
+  sin² + cos² of 10000 ± 0.00001.
+- With several sources it varies with their names, which set the order of the trials. For a product
+  of two readings that's within a half either way, in the 500 pairs that are tested.
 
 ## What's proved
 
@@ -87,7 +92,8 @@ The proofs cover operands that are a measurement, an `F64` or an `Int`, and call
   contribution to the smallest, with ties in order of name. Each share is from 0 to 1.
   `sensitivity` knows just those sources, and agrees with the breakdown.
 - If two measurements hold different readings that have one name, every operation on the two fails.
-  `correlation` and `covariance` report a name clash just then.
+  `correlation` and `covariance` report a name clash just then. That a result holds each reading's
+  value and uncertainty, which tell two readings apart, is only tested.
 
 **Refusals**
 - `sqrt`, `ln`, `log2`, `log10`, `asin`, `acos`, `acosh`, `atanh` and `pow` fail with
@@ -106,14 +112,15 @@ The proofs cover operands that are a measurement, an `F64` or an `Int`, and call
 
 - The sizes of sensitivities, uncertainties, shares, correlations and covariances, and the values of
   `sum` and `mean`. They're compared with finite differences, with textbook derivatives on both
-  sides of zero, with a plain model on generated formulas, and with example H.2 of the Guide to the
-  Expression of Uncertainty in Measurement.
+  sides of zero, with a plain model on generated formulas, with logarithms across the range of
+  floats, and with example H.2 of the Guide to the Expression of Uncertainty in Measurement.
 - That an operation succeeds when it has an answer, when it fails with `:no_slope` or
   `:out_of_range`, and that `atan2` refuses the origin.
 - That no call panics, which is tried with readings at the ends of the float range.
 - Which formulas are flagged. The linearity error of each operation is compared with plain
-  arithmetic in the same trials, and generated linear formulas are never flagged, at scales from
-  1e-297 to 1e297.
+  arithmetic in the same trials, and with calculus for curves too faint for floats to show.
+  Generated linear formulas are never flagged, at scales from 1e-297 to 1e297, and nor are some
+  identities.
 - How `readings` names a series, and when two printed numbers share an exponent.
 
 A negative or non-finite `tolerance`, or `digits` outside 1 to 17, is the caller's mistake. That's
