@@ -1,0 +1,194 @@
+// Wherever rounding has moved a value by more than its uncertainty, it has to print with a warning.
+// The true values come from whole numbers of any length, or from calculus, and never from floats
+// that would round in the same way.
+import big { Integer }
+import measured { Measurement, exact, mean, reading, readings }
+import random
+import ./operations { Function, Operation }
+
+// Says whether a value that's off by this much would print with the warning, if it were given an
+// uncertainty that's a little smaller.
+fn warns_of(m: Measurement, error: F64) -> Bool {
+  probed = m.plus(reading("probe", 0.0, 0.9 * error.abs()))
+  probed.uncertainty >= error.abs() or "{probed}".ends_with(" (digits lost to rounding)")
+}
+
+// A measurement, with its formula's true value in units of 2^-800.
+type Checked { measurement: Measurement, truth: Integer }
+
+const places = 800
+
+fn unit() -> Integer { Integer.from_int(1).shl(places) }
+
+fn quotient(a: Integer, b: Integer) -> Integer {
+  a.div_rounded(b, :half_even) else panic("a divisor is zero")
+}
+
+// Passes in the number digits * 10^exponent, as a reading if it has a name.
+fn Checked.new(digits: Int, exponent: Int, name: Str = "") -> Checked {
+  value = F64.from_decimal(digits, exponent)
+  scaled = unit().mul_int(digits)
+  power = Integer.from_int(10).pow(exponent.abs())
+  Checked {
+    measurement: if name.is_empty() { exact(value) } else { reading(name, value, 0.0) },
+    truth: if exponent < 0 { quotient(scaled, power) } else { scaled.mul(power) },
+  }
+}
+
+type Step = plus | minus | times | divided_by | hypot
+
+fn Checked.then(self, step: Step, other: Checked) -> Checked {
+  (m, n, a, b) = (@measurement, other.measurement, @truth, other.truth)
+  (measurement, truth) = match step {
+    :plus => (m.plus(n), a.add(b))
+    :minus => (m.minus(n), a.sub(b))
+    :times => (m.times(n), quotient(a.mul(b), unit()))
+    :divided_by => (m.divided_by(n), quotient(a.shl(places), b))
+    :hypot => (m.hypot(n), a.mul(a).add(b.mul(b)).magnitude.sqrt().to_integer())
+  }
+
+  Checked { measurement, truth }
+}
+
+// Returns how far rounding has moved the value.
+fn Checked.error(self) -> F64 {
+  (fraction, exponent) = @measurement.value.frexp()
+  mantissa = Integer.from_float(fraction.ldexp(53)) else panic("a value is finite")
+  moved = mantissa.shl(places + exponent - 53).sub(@truth)
+  moved.divide_to_float(unit()) else panic("an error is finite")
+}
+
+fn Checked.is_honest(self) -> Bool { warns_of(@measurement, @error()) }
+
+test "a drawn formula warns of whatever rounding has done to it" (seed: u64) {
+  var rng = random.new(seed), results = List<Checked>()
+  for i in 0..5 {
+    // Some of these have more digits than a float holds, and some are close to each other.
+    digits = Int.pow(10, rng.between(0, 18)) + rng.between(-999, 999)
+    results.push(Checked(digits, rng.between(-18, 0), if i < 3 { "x{i}" } else { "" }))
+  }
+
+  for _ in 0..40 {
+    (a, b) = (results[rng.below(results.size)], results[rng.below(results.size)])
+    step = Step.all[rng.below(Step.all.size)]
+    if step is :divided_by and (b.measurement.value == 0.0 or b.truth.is_zero()) { continue }
+    result = a.then(step, b) catch :no_slope(_) { continue }
+
+    // The true values have too few places for sizes beyond these.
+    size = result.measurement.value.abs()
+    if size > 1e40 or 0.0 < size < 1e-40 { continue }
+
+    expect result.error().abs() < 1e-100 or result.is_honest()
+    results.push(result)
+  }
+}
+
+test "so does a long calculation whose rounding keeps going one way" {
+  (start, step, digits, exponent) = each(
+    (1_000_000_000, Step.plus, 1, -1),
+    (1_000_000_000, Step.minus, 3, -1),
+    (1_000_000_000_000_000, Step.plus, 5, -2),
+    (1, Step.times, 1_000_000_000_000_000_090, -18),
+    (1, Step.divided_by, 1_000_000_000_000_001_000, -18),
+    (1_000_000_000, Step.hypot, 1, 1),
+    (1_000_000_000, Step.hypot, 18, 0),
+  )
+
+  operand = Checked(digits, exponent)
+  var total = Checked(start, 0, "start")
+  for _ in 0..2000 { total = total.then(step, operand) }
+  expect total.is_honest()
+}
+
+test "so does the difference of two such calculations" {
+  (up, down) = (Checked(1, -1), Checked(2, -1))
+  var a = Checked(1_000_000_000, 0, "a"), b = Checked(1_000_000_000, 0, "b")
+  for _ in 0..2000 { (a, b) = (a.then(:plus, up), b.then(:plus, down)) }
+  expect a.then(:minus, b).is_honest()
+}
+
+test "rounding grows with a result that's used twice" {
+  var total = Checked(1, -1, "x")
+  for _ in 0..60 { total = total.then(:plus, total) }
+  expect total.is_honest()
+}
+
+const clock = 429_228_004_229_873
+
+// Returns a number that has been rounded to the nearest 0.0625 on the way.
+fn coarse(x: F64) -> Measurement { exact(x).plus(clock).minus(clock) }
+
+test "every function passes its operand's rounding on" {
+  f = each(Function.all)
+  for hundredth in 10..=90 {
+    x = f.low + (f.high - f.low) * F64(hundredth) / 100.0
+    y = f.apply(coarse(x))
+    expect warns_of(y, y.value - f.plain(x))
+  }
+}
+
+test "so does every operation, from either side" {
+  operation = each(Operation.all)
+  for x in [0.03, 0.1, 0.99, 1.03, 7.4] {
+    (left, right) = (operation.apply(coarse(x), exact(0.6)), exact(0.6))
+    expect warns_of(left, left.value - operation.plain(x, 0.6))
+    if operation.apply(right, coarse(x)) returns y {
+      expect warns_of(y, y.value - operation.plain(0.6, x))
+    }
+  }
+}
+
+test "rounding that lands on a flat point or a corner isn't forgotten" {
+  (f, x) = each(
+    (Function.cos, 0.03),
+    (Function.cosh, -0.03),
+    (Function.abs, -0.03),
+    (Function.sqrt, 0.03),
+    (Function.cbrt, 0.03),
+    (Function.asin, 0.97),
+    (Function.acos, -0.97),
+    (Function.acosh, 1.03),
+  )
+
+  y = f.apply(coarse(x))
+  expect warns_of(y, y.value - f.plain(x))
+  expect warns_of(coarse(0.03).pow(2), 0.0009) and warns_of(coarse(0.03).times(coarse(0.02)), 6e-4)
+}
+
+test "a function's own rounding counts" {
+  // Each of these comes to 0, and its series gives the true value.
+  x = exact(1e-9)
+  expect warns_of(x.cos().minus(1), 5e-19)
+  expect warns_of(x.cosh().minus(x.cos()), 1e-18)
+  expect warns_of(x.sinh().minus(x.sin()), 1e-27 / 3.0)
+  expect warns_of(x.tan().minus(x), 1e-27 / 3.0)
+  expect warns_of(x.pow(2).exp().ln(), 1e-18)
+}
+
+test "two readings that are the same float may have been different numbers" {
+  a = reading("a", 429_228_004_229_873.03, 0.0)
+  expect warns_of(a.minus(reading("b", 429_228_004_229_872.97, 0.0)), 0.06)
+  expect warns_of(a.minus(clock), 0.03) and warns_of(a.minus(429_228_004_229_873.0), 0.03)
+}
+
+test "they may also be the same number, whose rounding doesn't average out" {
+  series = readings("f", List.filled(400, 429_228_004_229_873.03), 0.0)
+  expect warns_of(mean(series.map(f => f.minus(clock))), 0.03)
+}
+
+test "a plain number's rounding counts, and so does that of a large Int" {
+  zero = exact(0.0)
+  expect warns_of(zero.plus(429_228_004_229_873.03).minus(429_228_004_229_873.0), 0.03)
+  expect warns_of(zero.plus((1 << 53) + 1).minus(1 << 53), 1.0)
+}
+
+test "results that only rounding has made equal don't cancel exactly" {
+  x = reading("x", 0.0, 0.0)
+  expect warns_of(x.plus(0.03).plus(clock).minus(x.plus(0.01).plus(clock)), 0.02)
+}
+
+test "a value that underflows is missed when it's scaled back up" {
+  expect warns_of(exact(1e-200).times(1e-130).times(1e300), 1e-30)
+  expect warns_of(exact(-800.0).exp().times(1e300), 3.6e-48)
+  expect warns_of(exact(7e-324).times(1e300), 2e-24)
+}
