@@ -11,15 +11,11 @@
   README.md lists. The product of two readings of 1 ± 0.25 is flagged for 8% of names, and the angle
   of the point (-1, 0.0025 ± 0.001) isn't flagged, though it jumps by 2 pi once in 160 times. More
   trials would narrow both, at a cost in time and memory.
-- **Should a result say that floats have lost its digits?** Here it doesn't. The `exp` of -800 ± 1
-  prints as `0 ± 0`, and 0.03 ± 0.0001 plus 429228004229873 prints as `429228004229873.00000 ±
-  0.00010`, which is off by 300 uncertainties. Failing instead would also refuse harmless formulas,
-  such as 1 + exp(-800). A second printed warning wouldn't.
 - **Should a step that overflows fail the call, if the answer would fit?** Here it does, as with the
   mean of 1e308 and 1e308. The failure is plain, and no instrument gives such numbers.
 
 ## Rules that must always hold
-1. A measurement minus itself is exactly zero, with no uncertainty.
+1. A measurement minus itself is exactly zero, with no uncertainty, and prints with no warning.
 2. Each source appears once in a result's breakdown, however often it was used, and none is lost.
 3. A result's sensitivity to a source is the slope of the whole formula, so shared errors add up or
    cancel as they really do.
@@ -27,6 +23,9 @@
 5. A formula that curves too sharply is flagged, within the limits that README.md lists. One whose
    steps are all linear never is.
 6. No result is NaN or infinite. A call that has no answer fails, and says why.
+7. Within the limits that README.md lists, a value that rounding has moved by more than its
+   uncertainty is never printed without a warning. Ordinary readings get no such warning, even after
+   thousands of steps, and nor does a result with no uncertainty.
 
 ## Other rules
 - A source whose error cancels stays in the breakdown, with a share of 0. Ties are in order of name.

@@ -1,5 +1,5 @@
 // Where a result's uncertainty comes from, how much of it two results share, and whether the linear
-// approximation behind it can be trusted.
+// approximation and the floats behind it can be trusted.
 
 part of measured
 
@@ -100,4 +100,12 @@ pub fn Measurement.is_too_curved(self, tolerance: F64 = 0.2) -> Bool {
 
   error = @linearity_error() else return true
   error > tolerance * @uncertainty
+}
+
+// Says whether float rounding may have moved the value by more than its uncertainty. That covers
+// the numbers that were passed in, and every step since. It's false if there's no uncertainty.
+pub fn Measurement.has_lost_digits(self) -> Bool {
+  claim if @uncertainty == 0.0 { not result }
+
+  @uncertainty > 0.0 and @roundoff.any(guess => guess.abs() > @uncertainty)
 }

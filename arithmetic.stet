@@ -25,7 +25,9 @@ pub Int is Operand {
   fn measurement(self) -> Measurement {
     claim if succeeds { result.value == F64(self) and result.is_exact() }
 
-    exact(F64(self))
+    number = exact(F64(self))
+    fits = -(1 << 53) <= self <= 1 << 53
+    if fits { Measurement { ..number, roundoff: roundoff.zero } } else { number }
   }
 }
 
@@ -33,7 +35,7 @@ pub fn Measurement.plus(self, other: any Operand) -> Measurement fails Problem {
   claim if succeeds { result.value == @value + other.measurement().value }
   claim if succeeds { result.joins_sources(self, other.measurement()) }
 
-  combine(self, other.measurement(), (a, b) => a + b, (_, _) => rising, (_, _) => rising)
+  combine(:sum, self, other.measurement(), (a, b) => a + b, (_, _) => rising, (_, _) => rising)
 }
 
 pub fn Measurement.minus(self, other: any Operand) -> Measurement fails Problem {
@@ -41,15 +43,29 @@ pub fn Measurement.minus(self, other: any Operand) -> Measurement fails Problem 
   claim if succeeds { result.joins_sources(self, other.measurement()) }
 
   subtrahend = other.measurement()
-  if self == subtrahend { return @canceled() }
-  combine(self, subtrahend, (a, b) => a - b, (_, _) => rising, (_, _) => falling)
+  if @is_same_as(subtrahend) { return @canceled(subtrahend) }
+  combine(:difference, self, subtrahend, (a, b) => a - b, (_, _) => rising, (_, _) => falling)
 }
 
-// Returns this minus itself. That's zero even if a sensitivity is too small to compute with, and in
-// a trial where this has no value.
-fn Measurement.canceled(self) -> Measurement {
+// Says whether the two are the same in all but their rounding.
+fn Measurement.is_same_as(self, other: Measurement) -> Bool {
+  @value == other.value
+    and @uncertainty == other.uncertainty
+    and @terms == other.terms
+    and @trials == other.trials
+}
+
+// Returns this minus one that's the same. That's zero even if a sensitivity is too small to compute
+// with, and in a trial where this has no value.
+fn Measurement.canceled(self, same: Measurement) -> Measurement {
   terms = @terms.map(term => Term { source: term.source, sensitivity: 0.0 })
-  Measurement { value: 0.0, uncertainty: 0.0, terms, trials: trials.unmoved }
+  Measurement {
+    value: 0.0,
+    uncertainty: 0.0,
+    terms,
+    trials: trials.unmoved,
+    roundoff: roundoff.difference(@roundoff, same.roundoff),
+  }
 }
 
 pub fn Measurement.times(self, other: any Operand) -> Measurement fails Problem {
@@ -57,7 +73,14 @@ pub fn Measurement.times(self, other: any Operand) -> Measurement fails Problem 
   claim if succeeds { result.joins_sources(self, other.measurement()) }
 
   factor = other.measurement()
-  combine(self, factor, (a, b) => a * b, (_, b) => Slope { rise: b }, (a, _) => Slope { rise: a })
+  combine(
+    :product,
+    self,
+    factor,
+    (a, b) => a * b,
+    (_, b) => Slope { rise: b },
+    (a, _) => Slope { rise: a },
+  )
 }
 
 pub fn Measurement.divided_by(self, other: any Operand) -> Measurement fails Problem {
@@ -69,6 +92,7 @@ pub fn Measurement.divided_by(self, other: any Operand) -> Measurement fails Pro
   if divisor.value == 0.0 { fail :division_by_zero }
 
   combine(
+    :quotient,
     self,
     divisor,
     (a, b) => a / b,
@@ -81,7 +105,7 @@ pub fn Measurement.negated(self) -> Measurement fails Problem {
   claim if succeeds { result.value == -@value }
   claim if succeeds { result.has_sources_of(self) }
 
-  @times(-1.0)
+  @times(-1)
 }
 
 // Adds up a list. For many sources this is far faster than calling `plus` in a loop, which copies

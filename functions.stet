@@ -167,7 +167,7 @@ pub fn Measurement.pow(self, power: any Operand) -> Measurement fails Problem {
 
   @check_slope("pow", slope_by_base(@value, exponent.value))
   exponent.check_slope("pow", slope_by_exponent(@value, exponent.value))
-  combine(self, exponent, (a, b) => a.pow(b), slope_by_base, slope_by_exponent)
+  combine(:function("pow"), self, exponent, (a, b) => a.pow(b), slope_by_base, slope_by_exponent)
 }
 
 fn slope_by_base(base: F64, exponent: F64) -> Slope {
@@ -197,7 +197,14 @@ pub fn Measurement.hypot(self, other: any Operand) -> Measurement fails Problem 
   y = other.measurement()
   @check_slope("hypot", distance_slope(@value, y.value))
   y.check_slope("hypot", distance_slope(y.value, @value))
-  combine(self, y, (a, b) => a.hypot(b), distance_slope, (a, b) => distance_slope(b, a))
+  combine(
+    :function("hypot"),
+    self,
+    y,
+    (a, b) => a.hypot(b),
+    distance_slope,
+    (a, b) => distance_slope(b, a),
+  )
 }
 
 // The slope of hypot(x, y) by x.
@@ -216,7 +223,14 @@ pub fn Measurement.atan2(self, other: any Operand) -> Measurement fails Problem 
   if distance == 0.0 { fail :outside_domain("atan2") }
   if not distance.is_finite() { fail :out_of_range }
 
-  combine(self, x, (a, b) => a.atan2(b), angle_slope, (a, b) => angle_slope(b, -a))
+  combine(
+    :function("atan2"),
+    self,
+    x,
+    (a, b) => a.atan2(b),
+    angle_slope,
+    (a, b) => angle_slope(b, -a),
+  )
 }
 
 // The slope of atan2(y, x) by y. Its slope by x is the same, a quarter of a turn further on.
@@ -233,7 +247,14 @@ fn Measurement.apply(
   slope: pure fn(F64) -> Slope,
 ) -> Measurement fails Problem {
   @check_slope(name, slope(@value))
-  combine(self, exact(0.0), (x, _) => f(x), (x, _) => slope(x), (_, _) => Slope { rise: 0.0 })
+  combine(
+    :function(name),
+    self,
+    exact(0.0),
+    (x, _) => f(x),
+    (x, _) => slope(x),
+    (_, _) => Slope { rise: 0.0 },
+  )
 }
 
 // Fails if the named function has no derivative, unless nothing moves this operand anyway.

@@ -6,6 +6,7 @@ pub module
 part analysis, arithmetic, functions, propagation
 
 import ./rounding
+import ./roundoff { Roundoff, Step }
 import ./sources { Pair, Source, Term }
 import ./trials { Estimate, Trial, Trials, finite_or_zero }
 
@@ -42,6 +43,7 @@ pub type Measurement {
   pub readonly uncertainty: F64,
   terms: List<Term>,  // In order of name.
   trials: Trials,
+  roundoff: Roundoff,
 }
   claim @value.is_finite() and @uncertainty.is_finite() and @uncertainty >= 0.0
   claim every term in @terms { term.shift().is_finite() }
@@ -92,6 +94,7 @@ pub fn reading(name: Str, value: F64, uncertainty: F64) -> Measurement fails Pro
     uncertainty: source.uncertainty,
     terms: [Term { source: Frozen.of(source), sensitivity: 1.0 }],
     trials: trials.of_source(name, uncertainty),
+    roundoff: roundoff.of_reading(name, value),
   }
 }
 
@@ -107,7 +110,13 @@ pub fn exact(value: F64) -> Measurement fails Problem {
   claim if succeeds { result.value == value and result.is_exact() }
 
   if not value.is_finite() { fail :not_finite }
-  Measurement { value, uncertainty: 0.0, terms: [], trials: trials.unmoved }
+  Measurement {
+    value,
+    uncertainty: 0.0,
+    terms: [],
+    trials: trials.unmoved,
+    roundoff: roundoff.of_number(value),
+  }
 }
 
 // Returns how far this moves for each unit that the named reading moves, or none if it wasn't
@@ -124,7 +133,7 @@ pub type Digits = rounding.Digits
 pub type Rounded = rounding.Rounded
 
 // Returns the printed value and uncertainty separately, as for the columns of a table. Unlike
-// `format`, it doesn't say whether the formula is too curved.
+// `format`, it doesn't say whether the result can be trusted.
 pub fn Measurement.rounded(self, digits: Digits = 2) -> Rounded {
   claim result.shows(@value, @uncertainty, digits)
   claim rounding.decimals_in(result.value) == rounding.decimals_in(result.uncertainty)
@@ -133,12 +142,14 @@ pub fn Measurement.rounded(self, digits: Digits = 2) -> Rounded {
 }
 
 // Prints as "9.812 ± 0.034", with so many significant digits of uncertainty, and the value rounded
-// to the same place. A formula that's too curved says so, for a caller who didn't think to ask.
+// to the same place. A result that's too curved or has lost digits says so, for a caller who didn't
+// think to ask.
 pub fn Measurement.format(self, digits: Digits = 2) -> Text {
   claim @prints_as(result, digits)
 
-  warning = if @is_too_curved() { " (too curved to trust)" } else { "" }
-  "{@rounded(digits)}{warning}"
+  curved = if @is_too_curved() { " (too curved to trust)" } else { "" }
+  lost = if @has_lost_digits() { " (digits lost to rounding)" } else { "" }
+  "{@rounded(digits)}{curved}{lost}"
 }
 
 pub Measurement is Shown {
@@ -149,8 +160,7 @@ pub Measurement is Shown {
   }
 }
 
-// Says whether the text is the two rounded numbers, with the warning just if the formula is
-// flagged.
+// Says whether the text is the two rounded numbers, with each warning just if it applies.
 pub spec fn Measurement.prints_as(self, text: Str, digits: Digits) -> Bool {
   shown = @rounded(digits)
   both = shown.value.bytes + " ± " + shown.uncertainty
@@ -160,5 +170,6 @@ pub spec fn Measurement.prints_as(self, text: Str, digits: Digits) -> Bool {
     "(" + both + ")e" + signed_decimal(shown.exponent)
   }
 
-  text == if @is_too_curved() { numbers + " (too curved to trust)" } else { numbers }
+  flagged = if @is_too_curved() { numbers + " (too curved to trust)" } else { numbers }
+  text == if @has_lost_digits() { flagged + " (digits lost to rounding)" } else { flagged }
 }

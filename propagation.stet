@@ -25,6 +25,7 @@ fn Slope.carry(self, change: F64) -> F64 {
 
 // Returns `f` of two measurements, given its slope by each operand at any point.
 fn combine(
+  step: Step,
   left: Measurement,
   right: Measurement,
   f: pure fn(F64, F64) -> F64,
@@ -39,10 +40,12 @@ fn combine(
   right_slope = by_right(left.value, right.value)
   var combined = propagate(f(left.value, right.value), left, right, left_slope, right_slope)
   combined.trials = run_trials(combined, left, right, f, by_left, by_right)
+  combined.roundoff = carry_roundoff(step, combined.value, left, right, f, left_slope, right_slope)
   combined
 }
 
-// Works out a result's sensitivities and uncertainty, and leaves its trials to the caller.
+// Works out a result's sensitivities and uncertainty, and leaves its trials and roundoff to the
+// caller.
 fn propagate(
   value: F64,
   left: Measurement,
@@ -66,7 +69,7 @@ fn propagate(
     fail :out_of_range
   }
 
-  Measurement { value, uncertainty, terms, trials: trials.unmoved }
+  Measurement { value, uncertainty, terms, trials: trials.unmoved, roundoff: roundoff.zero }
 }
 
 // Applies `f` in each of the operands' trials, and compares that with what `combined` predicts.
@@ -121,6 +124,38 @@ fn estimate(operand: Trial, value: F64, slope: Slope, end_slope: pure fn() -> Sl
     movement: finite_or_zero(straight.abs() + bend.abs()),
     noise: slope.carry(trials.rounding_error(value, operand.outcome(value))).abs(),
   }
+}
+
+// Returns what the operands' rounding does to a result with this value, plus the step's own.
+fn carry_roundoff(
+  step: Step,
+  value: F64,
+  left: Measurement,
+  right: Measurement,
+  f: pure fn(F64, F64) -> F64,
+  left_slope: Slope,
+  right_slope: Slope,
+) -> Roundoff {
+  // The difference of two results of `f` may be off by this much.
+  noise = 4.0 * roundoff.half_unit(value).abs()
+
+  var guesses = roundoff.of_step(step, left.value, right.value, value)
+  for i, edit guess in guesses {
+    (a, b) = (left.roundoff[i], right.roundoff[i])
+    straight = left_slope.carry(a) + right_slope.carry(b)
+
+    // The slopes mislead if `f` bends within the rounding, as when a number that was rounded to 0
+    // is squared. So `f` is tried too, and the slopes carry just what's too fine to move its
+    // operands.
+    (x, y) = (trials.moved(left.value, a), trials.moved(right.value, b))
+    too_fine = left_slope.carry(a - (x - left.value)) + right_slope.carry(b - (y - right.value))
+    tried = f(x, y) - value + too_fine
+
+    guess += if tried.is_finite() and not tried.is_near(straight, noise) { tried } else { straight }
+    if not (guess.is_finite() and a.is_finite() and b.is_finite()) { guess = F64.infinity() }
+  }
+
+  guesses
 }
 
 fn pair_sources(left: Measurement, right: Measurement) -> List<Pair> fails Problem {

@@ -51,9 +51,11 @@ pub fn of_source(name: Str, uncertainty: F64) -> Trials {
 
 pub fn Trial.change(self) -> F64 { @shift + @excess }
 
-pub fn Trial.outcome(self, value: F64) -> F64 {
+pub fn Trial.outcome(self, value: F64) -> F64 { moved(value, @change()) }
+
+pub fn moved(value: F64, change: F64) -> F64 {
   // Adding 0 would turn -0 into 0, which takes atan2 from -pi to pi.
-  if @change() == 0.0 { value } else { value + @change() }
+  if change == 0.0 { value } else { value + change }
 }
 
 // What an operation's slopes say about one of its trials. That's rough if the operation bends

@@ -14,7 +14,9 @@ fn is_sound(m: Measurement, value: F64) -> Bool {
   shares = m.breakdown().sum(part => part.share)
   m.value == value
     and (m.uncertainty < F64.smallest_normal() or shares.is_near(1.0, 1e-12))
-    and m.format().ends_with("trust)") == m.is_too_curved()
+    and m.format().trim_suffix(" (digits lost to rounding)").ends_with("trust)")
+      == m.is_too_curved()
+    and m.format().ends_with(" (digits lost to rounding)") == m.has_lost_digits()
 }
 
 test "a function of an extreme reading is sound, or fails" {

@@ -1,0 +1,95 @@
+// How far float rounding may have moved a value from what exact arithmetic would give.
+//
+// Most of that can't be known, since a number has already been rounded when it's passed in. So each
+// measurement carries several guesses, in which every rounding goes up or down by as much as it
+// can. A guess has a sign, so rounding adds up or cancels as it really does. A bound on its size
+// would instead grow exponentially in a long calculation, such as a rotation.
+
+import fnv
+import splitmix
+
+pub const count = 32
+
+// Each guess is the true value minus the float. It's infinite once it no longer fits in a float.
+pub type Roundoff = [F64; count]
+
+pub const zero: Roundoff = [0.0; count]
+
+// What made a result. The rounding of arithmetic can be worked out, and that of a function can't.
+pub type Step = sum | difference | product | quotient | function(Str)
+
+// A plain number is taken to be the same number wherever it's used.
+pub fn of_number(value: F64) -> Roundoff {
+  if value == 0.0 { return zero }
+  guesses(half_unit(value), splitmix.mix(value.abs().bits()) | outward)
+}
+
+// Two readings may have been different numbers, even if they're the same float.
+pub fn of_reading(name: Str, value: F64) -> Roundoff {
+  if value == 0.0 { return zero }
+  guesses(half_unit(value), splitmix.mix(fnv.hash_64(name)) | outward)
+}
+
+// Returns the rounding that a step adds, when it takes `a` and `b` to this value.
+pub fn of_step(step: Step, a: F64, b: F64, value: F64) -> Roundoff {
+  if value == 0.0 and not step.may_underflow(a, b) { return zero }
+
+  // The same step on the same floats rounds in the same way.
+  signs = splitmix.mix(splitmix.mix(splitmix.mix(a.bits()) ^ b.bits()) ^ value.bits())
+  known = match step {
+    :sum => sum_error(a, b)
+    :difference => sum_error(a, -b)
+    :product => a.mul_add(b, -value)
+    :quotient => (-value).mul_add(b, a) / b
+    :function(name) =>
+      return guesses(2.0 * half_unit(value), splitmix.mix(fnv.hash_64(name, signs)) | outward)
+  }
+
+  // Even an exact step is in doubt. Its result prints only as finely as floats are spaced, and in
+  // x + y - y the two ys may have been different numbers.
+  guesses(half_unit(value), signs, known)
+}
+
+fn Step.may_underflow(self, a: F64, b: F64) -> Bool {
+  match self {
+    :sum | :difference => false
+    :product => a != 0.0 and b != 0.0
+    :quotient | :function(_) => a != 0.0
+  }
+}
+
+// Returns exactly what's lost by adding two floats.
+fn sum_error(a: F64, b: F64) -> F64 {
+  total = a + b
+  if a.abs() >= b.abs() { b - (total - a) } else { a - (total - b) }
+}
+
+// In the first guess, all unknown rounding goes the same way. Otherwise it would be taken to
+// average out, which it doesn't in the mean of many equal readings.
+const outward: u64 = 1
+
+// Each bit of `signs` says whether one guess is `size` above what's known, or as far below it.
+fn guesses(size: F64, signs: u64, known: F64 = 0.0) -> Roundoff {
+  var roundoff = zero
+  for i, edit guess in roundoff {
+    guess = if ((signs >> i) & 1) == 1 { known + size } else { known - size }
+  }
+
+  roundoff
+}
+
+// Returns the most that rounding to this float can have moved a number, with the float's sign.
+pub fn half_unit(value: F64) -> F64 {
+  (_, exponent) = max(value.abs(), F64.smallest_normal()).frexp()
+  max(F64(1).ldexp(exponent - 54), 5e-324).copysign(value)
+}
+
+// Returns the rounding that's left when one float is taken from an equal one.
+pub fn difference(left: Roundoff, right: Roundoff) -> Roundoff {
+  var roundoff = zero
+  for i, edit guess in roundoff {
+    if left[i] != right[i] { guess = left[i] - right[i] }
+  }
+
+  roundoff
+}
