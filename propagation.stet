@@ -149,7 +149,7 @@ fn carry_roundoff(
     // operands.
     (x, y) = (trials.moved(left.value, a), trials.moved(right.value, b))
     too_fine = left_slope.carry(a - (x - left.value)) + right_slope.carry(b - (y - right.value))
-    tried = f(x, y) - value + too_fine
+    tried = f(x, y) - value + finite_or_zero(too_fine)
 
     guess += if tried.is_finite() and not tried.is_near(straight, noise) { tried } else { straight }
     if not (guess.is_finite() and a.is_finite() and b.is_finite()) { guess = F64.infinity() }
