@@ -27,7 +27,7 @@ fn Tried.combined(self, operation: Operation, other: Tried) -> Tried {
 
 // Says whether the linearity error is the root mean square of the outcomes' distances from the
 // linear prediction, for a formula whose readings all have this uncertainty.
-fn Tried.agrees(self, uncertainty: F64) -> Bool {
+fn Tried.agrees(self, uncertainty: F64, tolerance: F64 = 1e-9) -> Bool {
   var misses = @outcomes.map(outcome => outcome - @measurement.value)
   for part in @measurement.breakdown() {
     for i, error in errors_of(part.name) { misses[i] -= part.sensitivity * error * uncertainty }
@@ -35,7 +35,7 @@ fn Tried.agrees(self, uncertainty: F64) -> Bool {
 
   expected = (misses.sum(miss => miss * miss) / 64.0).sqrt()
   found = @measurement.linearity_error() else return not expected.is_finite()
-  found.is_near(expected, 1e-9 * expected + 1e-12 * (1.0 + @measurement.value.abs()))
+  found.is_near(expected, tolerance * expected + 1e-12 * (1.0 + @measurement.value.abs()))
 }
 
 test "a reading's errors are spread like the normal distribution" {
@@ -64,5 +64,28 @@ test "so is that of an operation on two results that already curve" {
     for right in [x, y, y.through(:ln), x.combined(:divided_by, y).through(:cos)] {
       expect left.combined(operation, right).agrees(uncertainty)
     }
+  }
+}
+
+// In both of these, a bound on the rounding would grow exponentially, though the rounding doesn't.
+type Recurrence = rotation | multiple_angles
+
+test "a long calculation's linearity error is right at every step, sharp or faint" {
+  recurrence = each(Recurrence.all)
+  uncertainty = each(1e-3, 1e-5, 1e-7)
+  angle = Tried("angle", 0.7, uncertainty)
+  (c, s) = (angle.through(:cos), angle.through(:sin))
+  var x = c, y = s
+  for _ in 0..2000 {
+    xc = x.combined(:times, c)
+    (x, y) = match recurrence {
+      :rotation => (
+        xc.combined(:minus, y.combined(:times, s)),
+        x.combined(:times, s).combined(:plus, y.combined(:times, c)),
+      )
+      :multiple_angles => (xc.combined(:plus, xc).combined(:minus, y), x)
+    }
+
+    expect x.agrees(uncertainty, 1e-6)
   }
 }

@@ -101,6 +101,17 @@ test "a long calculation's rounding neither raises a flag nor hides one" {
   expect current.pow(2).is_too_curved()
 }
 
+test "a point that's turned a thousand times by one uncertain angle is flagged" {
+  angle = reading("angle", 0.1, 0.001)
+  (c, s) = (angle.cos(), angle.sin())
+  var x = exact(1.0), y = exact(0.0)
+  for _ in 0..1000 {
+    (x, y) = (x.times(c).minus(y.times(s)), x.times(s).plus(y.times(c)))
+  }
+
+  expect "{x}" == "0.86 ± 0.51 (too curved to trust)"
+}
+
 test "a flagged measurement minus itself isn't flagged" {
   x = reading("x", 0.1, 0.1)
   for y in [x.sqrt(), x.abs()] { expect y.minus(y).linearity_error() == 0.0 }
