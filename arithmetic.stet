@@ -117,6 +117,10 @@ pub fn sum(items: [Measurement]) -> Measurement fails Problem {
     }
   }
 
+  claim if succeeds {
+    every item in items { result.keeps_readings_of(item) }
+  }
+
   decreases items.size
 
   if items.size <= 1 { return items.first() else exact(0.0) }
@@ -130,6 +134,10 @@ pub fn mean(items: [Measurement]) -> Measurement fails Problem {
     every name: Text {
       result.has_source(name) == any item in items { item.has_source(name) }
     }
+  }
+
+  claim if succeeds {
+    every item in items { result.keeps_readings_of(item) }
   }
 
   if items.is_empty() { fail :empty }

@@ -54,6 +54,18 @@ pub type Measurement {
 // Says whether this was worked out from the named reading.
 pub spec fn Measurement.has_source(self, name: Str) -> Bool { sources.has_name(@terms, name) }
 
+// Says whether this was worked out from the reading that has this name and just these numbers.
+pub spec fn Measurement.has_reading(self, name: Str, value: F64, uncertainty: F64) -> Bool {
+  sources.has_reading(@terms, name, value, uncertainty)
+}
+
+// Says whether this has each of the other's readings, with its value and uncertainty unchanged.
+pub spec fn Measurement.keeps_readings_of(self, other: Measurement) -> Bool {
+  every term in other.terms {
+    any kept in @terms { kept.source == term.source }
+  }
+}
+
 // Says whether this has no uncertainty and no sources.
 pub spec fn Measurement.is_exact(self) -> Bool {
   @uncertainty == 0.0 and every name: Text { not @has_source(name) }
@@ -61,12 +73,12 @@ pub spec fn Measurement.is_exact(self) -> Bool {
 
 // Says whether this has just the sources that the other has.
 pub spec fn Measurement.has_sources_of(self, other: Measurement) -> Bool {
-  every name: Text { @has_source(name) == other.has_source(name) }
+  @keeps_readings_of(other) and every name: Text { @has_source(name) == other.has_source(name) }
 }
 
 // Says whether this has the sources of both operands, and no others.
 pub spec fn Measurement.joins_sources(self, left: Measurement, right: Measurement) -> Bool {
-  every name: Text {
+  @keeps_readings_of(left) and @keeps_readings_of(right) and every name: Text {
     @has_source(name) == (left.has_source(name) or right.has_source(name))
   }
 }
@@ -81,6 +93,7 @@ pub spec fn Measurement.clashes_with(self, other: Measurement) -> Bool {
 pub fn reading(name: Str, value: F64, uncertainty: F64) -> Measurement fails Problem {
   claim succeeds == (value.is_finite() and uncertainty.is_finite() and uncertainty >= 0.0)
   claim if succeeds { result.value == value and result.uncertainty == uncertainty }
+  claim if succeeds { result.has_reading(name, value, uncertainty) }
   claim if succeeds {
     every other: Text { result.has_source(other) == (other == name) }
   }

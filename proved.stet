@@ -15,6 +15,20 @@ pub proof fn different_readings_are_never_merged(a: Measurement, b: Measurement)
   claim a.pow(b) fails _ and a.hypot(b) fails _ and a.atan2(b) fails _
 }
 
+// Any difference in their numbers tells two readings apart, in whatever results they've become.
+pub proof fn readings_that_differ_clash(
+  a: Measurement,
+  b: Measurement,
+  name: Str,
+  in_a: (F64, F64),
+  in_b: (F64, F64),
+) {
+  require a.has_reading(name, in_a.0, in_a.1), b.has_reading(name, in_b.0, in_b.1)
+  require in_a != in_b
+
+  claim a.clashes_with(b)
+}
+
 // A generic function's claims are proved only for the types that it's called with, so these call
 // every operation with every kind of operand.
 pub fn with_each_operand(a: Measurement, b: Measurement, x: F64, n: Int) -> List<Measurement> {

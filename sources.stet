@@ -18,6 +18,14 @@ pub spec fn has_name(terms: [Term], name: Str) -> Bool {
   any term in terms { term.source.name == name }
 }
 
+pub spec fn has_reading(terms: [Term], name: Str, value: F64, uncertainty: F64) -> Bool {
+  any term in terms { term.source.is_reading(name, value, uncertainty) }
+}
+
+spec fn Source.is_reading(self, name: Str, value: F64, uncertainty: F64) -> Bool {
+  @name == name and @value == value and @uncertainty == uncertainty
+}
+
 // Says whether the terms have this sensitivity to the source. It's 0 if they don't use the source.
 pub spec fn is_carried(terms: [Term], source: Source, sensitivity: F64) -> Bool {
   (sensitivity == 0.0 or has_name(terms, source.name)) and every term in terms {
@@ -79,6 +87,12 @@ pub fn combined_uncertainty(terms: [Term]) -> F64? {
 // A source, with two results' sensitivities to it. That's 0 for a result that doesn't use it.
 pub data Pair { source: Frozen<Source>, left: F64, right: F64 }
 
+spec fn keeps_sources(pairs: [Pair], terms: [Term]) -> Bool {
+  every term in terms {
+    any pair in pairs { pair.source == term.source }
+  }
+}
+
 // Two different readings have this name.
 pub data NameClash { name: Text }
 
@@ -100,6 +114,7 @@ pub fn pair_up(left: [Term], right: [Term]) -> List<Pair> {
     }
   }
 
+  claim if succeeds { keeps_sources(result, left) and keeps_sources(result, right) }
   claim if succeeds {
     every pair in result {
       is_carried(left, pair.source, pair.left) and is_carried(right, pair.source, pair.right)
