@@ -130,6 +130,7 @@ pub fn sum(items: [Measurement]) -> Measurement fails Problem {
 
 pub fn mean(items: [Measurement]) -> Measurement fails Problem {
   claim if items.is_empty() { fails :empty }
+  claim if succeeds { result.value == sum(items).value / F64(items.size) }
   claim if succeeds {
     every name: Text {
       result.has_source(name) == any item in items { item.has_source(name) }

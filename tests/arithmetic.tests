@@ -105,6 +105,21 @@ test "averaging shrinks the noise, but not a shared offset" {
   expect is_close(mean(noisy.map(mass => mass.plus(offset))).uncertainty, 0.05)
 }
 
+test "the mean of 2,500 readings is fifty times as certain" {
+  expect "{mean(readings("x", List.filled(2500, 7.0), 0.5))}" == "7.000 ± 0.010"
+}
+
+test "a mean weighs every item equally, however many there are" {
+  set_time_limit(120s)
+  count = each(1, 2, 3, 257, 1001, 4099, 70_001)
+  average = mean(readings("x", List.filled_by(count, i => F64(i + 1)), 0.5))
+  expect average.value == F64(count + 1) / 2.0
+  expect average.uncertainty.is_near(0.5 / F64(count).sqrt(), 1e-9)
+
+  parts = average.breakdown()
+  expect parts.size == count and parts.all(part => is_close(part.sensitivity, 1.0 / F64(count)))
+}
+
 test "an empty list has no mean" { expect mean([]) fails :empty }
 
 test "a measurement with a faded source still cancels itself" {
