@@ -152,7 +152,9 @@ fn carry_roundoff(
     tried = f(x, y) - value + finite_or_zero(too_fine)
 
     guess += if tried.is_finite() and not tried.is_near(straight, noise) { tried } else { straight }
-    if not (guess.is_finite() and a.is_finite() and b.is_finite()) { guess = F64.infinity() }
+
+    is_bounded = a.is_finite() and b.is_finite() and guess.is_finite()
+    if not is_bounded or step.passes_pole(left.value, right.value, x, y) { guess = F64.infinity() }
   }
 
   guesses

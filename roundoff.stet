@@ -1,16 +1,18 @@
 // How far float rounding may have moved a value from what exact arithmetic would give.
 //
 // Most of that can't be known, since a number has already been rounded when it's passed in. So each
-// measurement carries several guesses, in which every rounding goes up or down by as much as it
-// can. A guess has a sign, so rounding adds up or cancels as it really does. A bound on its size
-// would instead grow exponentially in a long calculation, such as a rotation.
+// measurement carries several guesses, in which every rounding has gone up or down. A guess has a
+// sign, so rounding adds up or cancels as it really does. A bound on its size would instead grow
+// exponentially in a long calculation, such as a rotation.
 
 import fnv
+import math { pi }
 import splitmix
 
 pub const count = 32
 
-// Each guess is the true value minus the float. It's infinite once it no longer fits in a float.
+// Each guess is the true value minus the float. It's infinite, and stays so, once it has overflowed
+// or passed a pole.
 pub type Roundoff = [F64; count]
 
 pub const zero: Roundoff = [0.0; count]
@@ -58,6 +60,17 @@ fn Step.may_underflow(self, a: F64, b: F64) -> Bool {
   }
 }
 
+// Says whether there's a pole on the way from the operands (a, b) to (x, y).
+pub fn Step.passes_pole(self, a: F64, b: F64, x: F64, y: F64) -> Bool {
+  match self {
+    :quotient => y.sign() != b.sign()
+    :function("pow") => b < 0.0 and x.sign() != a.sign()
+    :function("tan") =>
+      (x - a).abs() >= pi or x.cos_full_range().sign() != a.cos_full_range().sign()
+    else => false
+  }
+}
+
 // Returns exactly what's lost by adding two floats.
 fn sum_error(a: F64, b: F64) -> F64 {
   total = a + b
@@ -68,11 +81,15 @@ fn sum_error(a: F64, b: F64) -> F64 {
 // average out, which it doesn't in the mean of many equal readings.
 const outward: u64 = 1
 
-// Each bit of `signs` says whether one guess is `size` above what's known, or as far below it.
+// How much of each rounding a guess takes. Most take all of it. The last few take less, down to
+// none, since a formula may differ most in between, as a square does between -1 and 1.
+const reaches = List.filled_by(count, i => min(1.0, F64(count - 1 - i) / 8.0))
+
+// Each bit of `signs` says whether one guess is above what's known or below it, by up to `size`.
 fn guesses(size: F64, signs: u64, known: F64 = 0.0) -> Roundoff {
   var roundoff = zero
   for i, edit guess in roundoff {
-    guess = if ((signs >> i) & 1) == 1 { known + size } else { known - size }
+    guess = known + reaches[i] * if ((signs >> i) & 1) == 1 { size } else { -size }
   }
 
   roundoff

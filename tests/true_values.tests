@@ -2,6 +2,7 @@
 // The true values come from whole numbers of any length, or from calculus, and never from floats
 // that would round in the same way.
 import big { Integer }
+import math { pi }
 import measured { Measurement, exact, mean, reading, readings }
 import random
 import ./operations { Function, Operation }
@@ -60,7 +61,7 @@ fn Checked.error(self) -> F64 {
 
 fn Checked.is_honest(self) -> Bool { warns_of(@measurement, @error()) }
 
-test "a drawn formula warns of whatever rounding has done to it" (seed: u64) {
+fn check_drawn_formula(seed: u64) {
   var rng = random.new(seed), results = List<Checked>()
   for i in 0..5 {
     // Some of these have more digits than a float holds, and some are close to each other.
@@ -71,7 +72,14 @@ test "a drawn formula warns of whatever rounding has done to it" (seed: u64) {
   for _ in 0..40 {
     (a, b) = (results[rng.below(results.size)], results[rng.below(results.size)])
     step = Step.all[rng.below(Step.all.size)]
-    if step is :divided_by and (b.measurement.value == 0.0 or b.truth.is_zero()) { continue }
+    if step is :divided_by and b.measurement.value == 0.0 { continue }
+
+    // If the divisor is truly 0, to within the last few places, no uncertainty is large enough.
+    if step is :divided_by and b.truth.magnitude.bit_length() < places / 2 {
+      expect warns_of(a.measurement.divided_by(b.measurement), 1e300)
+      continue
+    }
+
     result = a.then(step, b) catch :no_slope(_) { continue }
 
     // The true values have too few places for sizes beyond these.
@@ -81,6 +89,15 @@ test "a drawn formula warns of whatever rounding has done to it" (seed: u64) {
     expect result.error().abs() < 1e-100 or result.is_honest()
     results.push(result)
   }
+}
+
+// A long search will find a miss, about once in 75,000 seeds, of the kinds that README.md lists.
+test "a drawn formula warns of whatever rounding has done to it" (seed: u64) {
+  check_drawn_formula(seed)
+}
+
+test "so do those that once missed a pole and a flat point" {
+  check_drawn_formula(each(1_877_954_171_711_206_467, 7_509_555_635_040_482_686))
 }
 
 test "so does a long calculation whose rounding keeps going one way" {
@@ -153,6 +170,19 @@ test "rounding that lands on a flat point or a corner isn't forgotten" {
   y = f.apply(coarse(x))
   expect warns_of(y, y.value - f.plain(x))
   expect warns_of(coarse(0.03).pow(2), 0.0009) and warns_of(coarse(0.03).times(coarse(0.02)), 6e-4)
+}
+
+test "nor is rounding that has moved a number off a flat point" {
+  // The sum is nearly half a gap too large, so a gap less would give nearly the same square.
+  zero = exact(0.0313).plus(clock).minus(clock).minus(0.0313)
+  expect warns_of(zero.pow(2), zero.value * zero.value)
+}
+
+test "rounding that has moved a number away from a pole may have moved the result any distance" {
+  gap = coarse(0.04).minus(0.039999999)  // This comes to 0.0225, and should be 1e-9.
+  expect warns_of(exact(1.0).divided_by(gap), 1e9)
+  expect warns_of(gap.pow(-2), 1e18)
+  expect warns_of(gap.plus(pi / 2.0).tan(), 1e9)
 }
 
 test "a function's own rounding counts" {
