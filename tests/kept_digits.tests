@@ -61,6 +61,11 @@ test "so does every operation, with large and small numbers" {
   }
 }
 
+test "an Int that fits in a float has no rounding of its own" {
+  // An exponent's rounding would count 230 times over here.
+  expect not reading("x", 1e100, 1e85).pow(3).has_lost_digits()
+}
+
 test "an exact number at the edge of a domain, or at a jump, spoils nothing" {
   (zero, one, x) = (exact(0.0), exact(1.0), reading("x", -2.0, 1e-6))
   zeros = [zero, zero.negated(), x.times(0), zero.divided_by(x), zero.sin(), x.minus(x)]

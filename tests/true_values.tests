@@ -217,7 +217,12 @@ test "results that only rounding has made equal don't cancel exactly" {
   expect warns_of(x.plus(0.03).plus(clock).minus(x.plus(0.01).plus(clock)), 0.02)
 }
 
-test "a value that underflows is missed when it's scaled back up" {
+test "rounding that has overflowed isn't forgotten where there's no slope" {
+  zero = exact(1e300).plus(1e250).minus(1e300).times(1e100)  // This should be 1e350.
+  expect warns_of(zero.sqrt(), 1e175) and warns_of(zero.abs().times(1e-300), 1e50)
+}
+
+test "nor is a value that has underflowed, when it's scaled back up" {
   expect warns_of(exact(1e-200).times(1e-130).times(1e300), 1e-30)
   expect warns_of(exact(-800.0).exp().times(1e300), 3.6e-48)
   expect warns_of(exact(7e-324).times(1e300), 2e-24)
