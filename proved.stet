@@ -3,6 +3,7 @@ import ./measured { Measurement, Operand }
 
 pub fn minus_itself(m: Measurement) -> Measurement {
   claim succeeds and result.value == 0.0 and result.uncertainty == 0.0
+  claim succeeds and not result.has_lost_digits()
 
   m.minus(m)
 }
