@@ -1,18 +1,7 @@
 # Notes
 
 ## Open questions
-- **What makes two readings the same source?** The spec doesn't say. Here it's the name. Two
-  readings with the same name, value and uncertainty are one source, wherever they were made. If
-  only the name is the same, combining them fails. So two independent readings need two names, even
-  when they happen to show the same number.
-- **How sharp a curve is too sharp?** The spec gives no threshold. Here a formula is flagged when it
-  typically strays from its linear approximation by more than a fifth of its uncertainty.
-- **Is an estimate good enough for the flag?** It comes from 64 trials, with the limits that
-  README.md lists. The product of two readings of 1 ± 0.25 is flagged for 8% of names, and the angle
-  of the point (-1, 0.0025 ± 0.001) isn't flagged, though it jumps by 2 pi once in 160 times. More
-  trials would narrow both, at a cost in time and memory.
-- **Should a step that overflows fail the call, if the answer would fit?** Here it does, as with the
-  mean of 1e308 and 1e308. The failure is plain, and no instrument gives such numbers.
+None.
 
 ## Rules that must always hold
 1. A measurement minus itself is exactly zero, with no uncertainty, and prints with no warning.
@@ -20,12 +9,18 @@
 3. A result's sensitivity to a source is the slope of the whole formula, so shared errors add up or
    cancel as they really do.
 4. A printed value is rounded to the same decimal place as its uncertainty.
-5. A formula that curves too sharply is flagged, within the limits that README.md lists. One whose
-   steps are all linear never is.
-6. No result is NaN or infinite. A call that has no answer fails, and says why.
+5. A formula is too curved if it typically strays from its linear approximation by more than a fifth
+   of its uncertainty, and is then flagged, however long the calculation. An estimate is good enough
+   for that, within the limits that README.md lists. One whose steps are all linear is never flagged.
+6. No result is NaN or infinite. A call that has no answer fails, and says why. So does one in which
+   a step overflows, even if the answer would fit, as with the mean of 1e308 and 1e308.
 7. Within the limits that README.md lists, a value that rounding has moved by more than its
    uncertainty is never printed without a warning. Ordinary readings get no such warning, even after
    thousands of steps, and nor does a result with no uncertainty.
+8. A reading's name is its identity. Two with the same name, value and uncertainty are one source,
+   wherever they were made. Different readings with one name never become one source, and combining
+   them fails.
+9. A mean is the sum divided by the count.
 
 ## Other rules
 - A source whose error cancels stays in the breakdown, with a share of 0. Ties are in order of name.
@@ -34,7 +29,6 @@
   sensitivities are all 0. A negative base needs an exponent that's whole and exact.
 - A call fails with `:out_of_range` if a sensitivity overflows, or if it underflows while its source
   still matters to the result. One that has faded to nothing becomes 0.
-- It also fails if a step on the way overflows, such as the sum inside a mean.
 - Values round as floats do. One that underflows becomes 0, and an `Int` operand beyond 2^53 becomes
   the nearest float, which is even.
 - A trial that overflows counts as having no value. So despite rule 5, a linear formula is flagged if
