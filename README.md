@@ -45,6 +45,7 @@ demo/main.stet is a longer example, which `stet build demo/main.stet -o tmp/demo
 | Rank its sources | `m.breakdown()` |
 | Compare two results' errors | `a.correlation(b)`, `a.covariance(b)` |
 | Check the linear approximation | `m.is_too_curved(tolerance = 0.2)`, `m.linearity_error()` |
+| Check the floats behind it | `m.has_lost_digits()` |
 | Print it | `"{m}"`, `m.format(digits = 2)`, or `m.rounded(digits = 2)` for the separate parts |
 
 Angles are in radians. A call that has no answer fails with a `Problem`, such as
@@ -52,7 +53,7 @@ Angles are in radians. A call that has no answer fails with a `Problem`, such as
 
 An operation takes a few microseconds, plus time in proportion to its operands' sources. So add up
 a long list with `sum`, which takes about a quarter of a second for 100,000 readings. A measurement
-takes about 2 KB, plus 16 bytes for each source.
+takes about 2.3 KB, plus 16 bytes for each source.
 
 ## Formulas that curve too sharply
 
@@ -73,13 +74,44 @@ none. A curve counts however small it is beside the value. But the flag is an es
 - With several sources it varies with their names, which set the order of the trials. For a product
   of two readings that's within a half either way, in the 500 pairs that are tested.
 
+## Digits lost to rounding
+
+A float holds about 16 digits. If a result has some uncertainty, and rounding may have moved its
+value by more than that, `has_lost_digits()` is true and the printed text says so, after any
+warning about a curve. So 0.03 ± 0.0001 plus 429228004229873 prints as
+`429228004229873.00000 ± 0.00010 (digits lost to rounding)`.
+
+This judges the whole formula, from the numbers that were passed in. The warning stays when the
+large number is taken away again, and goes once the rounding is small beside a later uncertainty.
+Ordinary readings get none, even after thousands of steps.
+
+Each measurement carries 32 guesses at its rounding. In them, a number that's passed in is off by up
+to half the gap between floats, unless it's 0 or an `Int` up to 2^53. Arithmetic is off by what it
+really lost and up to half a gap more, and any other function by up to a whole gap. The warning
+comes if any guess is larger than the uncertainty. So it's an estimate:
+- A result with no uncertainty never has it. The `exp` of -800 ± 1 prints as `0 ± 0`.
+- It can miss a value that's off by little more than its uncertainty, if several roundings happen to
+  go the same way. It can miss more if many functions' roundings are in step with a formula's signs.
+- It misses what the guesses don't land on, such as a peak that's narrower than the rounding, or the
+  pole of a logarithm or of `atanh`.
+- It misses rounding that's left when other rounding, some 1e16 times larger, cancels.
+- It can't see how a number was worked out before it was passed in. Two plain numbers that are the
+  same float count as one number, so one minus the other has no rounding.
+- It can warn of a value that's right, such as a reading of exactly 1e15 ± 0.01, or the `acos` of
+  exactly 1 plus 0 ± 1e-9. It often does when a formula's uncertainty cancels to nothing but
+  rounding, as in sin² + cos².
+- The warning never goes once rounding may have overflowed, or passed a pole of `divided_by`, `pow`
+  or `tan`.
+
 ## What's proved
 
 The proofs cover operands that are a measurement, an `F64` or an `Int`, and calls that return.
 
 **Results**
 - A measurement minus itself never fails, and is exactly zero with no uncertainty.
-- The value of each operation and function is what the same one gives for plain floats.
+- A result with no uncertainty, such as that one, never has lost digits.
+- The value of each operation and function is what the same one gives for plain floats. That of a
+  `mean` is that of the `sum`, divided by the count.
 - Values, uncertainties, sensitivities, covariances and linearity errors are finite, and no
   uncertainty is negative. `reading` and `exact` accept just the numbers for which that holds, and
   keep them as they were given.
@@ -91,9 +123,10 @@ The proofs cover operands that are a measurement, an `F64` or an `Int`, and call
 - A breakdown lists each of a result's sources exactly once, and nothing else, from the largest
   contribution to the smallest, with ties in order of name. Each share is from 0 to 1.
   `sensitivity` knows just those sources, and agrees with the breakdown.
-- If two measurements hold different readings that have one name, every operation on the two fails.
-  `correlation` and `covariance` report a name clash just then. That a result holds each reading's
-  value and uncertainty, which tell two readings apart, is only tested.
+- A reading holds the value and the uncertainty that it was given, and every result holds its
+  operands' readings unchanged.
+- If two measurements hold readings that have one name but differ in either number, every operation
+  on the two fails. `correlation` and `covariance` report a name clash just then.
 
 **Refusals**
 - `sqrt`, `ln`, `log2`, `log10`, `asin`, `acos`, `acosh`, `atanh` and `pow` fail with
@@ -105,13 +138,13 @@ The proofs cover operands that are a measurement, an `F64` or an `Int`, and call
   the point. It's the place that leaves the uncertainty with `digits` significant digits, or if
   there's no uncertainty, the value's last. Each text spells the nearest number at that place, with
   a tie going away from zero. The proof starts from the decimal digits that Stet gives for a float.
-- `format` and `"{m}"` print those two numbers and their exponent, and add the warning just if
-  `is_too_curved()`.
+- `format` and `"{m}"` print those two numbers and their exponent, and then one warning just if
+  `is_too_curved()`, and the other just if `has_lost_digits()`.
 
 ## What's only tested
 
-- The sizes of sensitivities, uncertainties, shares, correlations and covariances, and the values of
-  `sum` and `mean`. They're compared with finite differences, with textbook derivatives on both
+- The sizes of sensitivities, uncertainties, shares, correlations and covariances, and the value of
+  a `sum`. They're compared with finite differences, with textbook derivatives on both
   sides of zero, with a plain model on generated formulas, with logarithms across the range of
   floats, and with example H.2 of the Guide to the Expression of Uncertainty in Measurement.
 - That an operation succeeds when it has an answer, when it fails with `:no_slope` or
@@ -120,7 +153,10 @@ The proofs cover operands that are a measurement, an `F64` or an `Int`, and call
 - Which formulas are flagged. The linearity error of each operation is compared with plain
   arithmetic in the same trials, and with calculus for curves too faint for floats to show.
   Generated linear formulas are never flagged, at scales from 1e-297 to 1e297, and nor are some
-  identities.
+  identities, or a measurement minus itself. Two recurrences are followed for 2,000 steps.
+- Which results have lost digits. Drawn formulas and long calculations are compared with 800-bit
+  arithmetic, and every function is given an operand whose rounding is known. Ordinary readings get
+  no warning from any operation, or in thousands of steps.
 - How `readings` names a series, and when two printed numbers share an exponent.
 
 A negative or non-finite `tolerance`, or `digits` outside 1 to 17, is the caller's mistake. That's
