@@ -17,10 +17,14 @@ None.
 7. Within the limits that README.md lists, a value that rounding has moved by more than its
    uncertainty is never printed without a warning. Ordinary readings get no such warning, even after
    thousands of steps, and nor does a result with no uncertainty.
-8. A reading's name is its identity. Two with the same name, value and uncertainty are one source,
-   wherever they were made. Different readings with one name never become one source, and combining
-   them fails.
+8. A reading's name is its identity. Two with the same name, value, uncertainty and degrees of
+   freedom are one source, wherever they were made. Different readings with one name never become
+   one source, and combining them fails.
 9. A mean is the sum divided by the count.
+10. A result never has fewer degrees of freedom than the fewest among its contributing sources.
+11. Using a source again adds no degrees of freedom: m plus m has as many as m.
+12. A printed interval's value is rounded to the same decimal place as its half-width.
+13. The order of repeats or of a line's points changes nothing, not even identity.
 
 ## Other rules
 - A source whose error cancels stays in the breakdown, with a share of 0. Ties are in order of name.
@@ -33,6 +37,16 @@ None.
   the nearest float, which is even.
 - A trial that overflows counts as having no value. So despite rule 5, a linear formula is flagged if
   plausible readings would take it, or a step on the way, past the largest float.
+- Repeats and a line's points are added up exactly, so no step overflows. They fail only if an
+  answer doesn't fit, and the repeats 1e308 and 1e308 give 1e308.
+- A line fails with `:out_of_range` if its slope or the slope's uncertainty is under 2.2e-308
+  without being 0, since a float would lose its digits.
+- Rule 8 covers repeats and a line's two sources. A reading with the name and all the numbers of one
+  of those is that source. One that's only named like a line's source counts by itself.
+- For degrees of freedom, a source contributes unless its sensitivity or its uncertainty is 0, even
+  if their product is too small for a float.
+- Degrees of freedom or a coverage that's NaN or infinite fails with `:not_finite`.
+- An interval fails with `:out_of_range` if its half-width or either end overflows.
 - The sum of an empty list is exactly 0, and its mean fails.
 - Printing rounds a float's shortest decimal digits, and a tie goes away from zero, so 1.005 becomes
   1.01. A value that rounds to zero has no sign.
