@@ -12,6 +12,8 @@ pub data Contribution {
   uncertainty: F64,
   // This source's part of the result's variance, from 0 to 1. It's 0 if there's no variance.
   share: F64,
+  // The reading's own degrees of freedom, or none if they're unlimited.
+  degrees_of_freedom: F64? = none,
 }
 
 // Lists each reading that this was worked out from, once, with the largest contribution first.
@@ -30,12 +32,14 @@ pub fn Measurement.breakdown(self) -> List<Contribution> {
   claim every item in result { 0.0 <= item.share <= 1.0 }
   claim every item in result { item.sensitivity.is_finite() }
   claim every item in result { @sensitivity(item.name) == item.sensitivity }
+  claim every item in result { @has_source_with(item.name, item.degrees_of_freedom) }
 
   contributions = @terms.map(term => Contribution {
     name: term.source.name,
     sensitivity: term.sensitivity,
     uncertainty: term.shift().abs(),
     share: if @uncertainty == 0.0 { 0.0 } else { (term.shift() / @uncertainty).powi(2) },
+    degrees_of_freedom: term.source.degrees_of_freedom,
   })
 
   contributions.sorted_by(contribution => -contribution.uncertainty)

@@ -14,12 +14,13 @@ import ./trials { Estimate, Trial, Trials, finite_or_zero }
 pub type Problem =
   | not_finite  // A number that was passed in is NaN or infinite.
   | negative_uncertainty
-  | name_clash(Text)  // Two readings have this name, but differ in value or uncertainty.
+  | name_clash(Text)  // Two readings have this name, but differ in one of their numbers.
   | division_by_zero
   | empty  // There's no mean of an empty list.
   | outside_domain(Text)  // The named function has no value there, as with the ln of -1.
   | no_slope(Text)  // The named function has no derivative there, as with the sqrt of 0 ± 0.1.
   | out_of_range  // A result, its uncertainty or a sensitivity doesn't fit in an F64.
+  | too_few_degrees_of_freedom
 
 Problem is Shown {
   fn text(self) -> Text {
@@ -32,6 +33,7 @@ Problem is Shown {
       :outside_domain(function) => "{function} isn't defined at this value"
       :no_slope(function) => "{function} has no slope at this value, so it can't carry an error"
       :out_of_range => "a result, its uncertainty or a sensitivity is out of range"
+      :too_few_degrees_of_freedom => "a reading needs at least 1 degree of freedom"
     }
   }
 }
@@ -59,7 +61,14 @@ pub spec fn Measurement.has_reading(self, name: Str, value: F64, uncertainty: F6
   sources.has_reading(@terms, name, value, uncertainty)
 }
 
-// Says whether this has each of the other's readings, with its value and uncertainty unchanged.
+// Says whether this was worked out from a reading that has this name and these degrees of freedom.
+pub spec fn Measurement.has_source_with(self, name: Str, degrees_of_freedom: F64?) -> Bool {
+  any term in @terms {
+    term.source.name == name and term.source.degrees_of_freedom == degrees_of_freedom
+  }
+}
+
+// Says whether this has each of the other's readings, with its numbers unchanged.
 pub spec fn Measurement.keeps_readings_of(self, other: Measurement) -> Bool {
   every term in other.terms {
     any kept in @terms { kept.source == term.source }
@@ -89,19 +98,31 @@ pub spec fn Measurement.clashes_with(self, other: Measurement) -> Bool {
 }
 
 // Returns a reading whose error is independent of all others. The name is its identity, so give
-// each independent reading its own.
-pub fn reading(name: Str, value: F64, uncertainty: F64) -> Measurement fails Problem {
-  claim succeeds == (value.is_finite() and uncertainty.is_finite() and uncertainty >= 0.0)
+// each independent reading its own. Its degrees of freedom are unlimited unless they're given.
+pub fn reading(
+  name: Str,
+  value: F64,
+  uncertainty: F64,
+  degrees_of_freedom: F64? = none,
+) -> Measurement fails Problem {
+  spec has_freedom = if degrees_of_freedom is some(n) { n.is_finite() and n >= 1.0 } else { true }
+  claim succeeds
+    == (value.is_finite() and uncertainty.is_finite() and uncertainty >= 0.0 and has_freedom)
   claim if succeeds { result.value == value and result.uncertainty == uncertainty }
   claim if succeeds { result.has_reading(name, value, uncertainty) }
+  claim if succeeds { result.has_source_with(name, degrees_of_freedom) }
   claim if succeeds {
     every other: Text { result.has_source(other) == (other == name) }
   }
 
   if not value.is_finite() or not uncertainty.is_finite() { fail :not_finite }
   if uncertainty < 0.0 { fail :negative_uncertainty }
+  if degrees_of_freedom is some(count) {
+    if not count.is_finite() { fail :not_finite }
+    if count < 1.0 { fail :too_few_degrees_of_freedom }
+  }
 
-  source = Source { name, value, uncertainty: uncertainty.abs() }
+  source = Source { name, value, uncertainty: uncertainty.abs(), degrees_of_freedom }
   Measurement {
     value,
     uncertainty: source.uncertainty,

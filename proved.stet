@@ -30,6 +30,20 @@ pub proof fn readings_that_differ_clash(
   claim a.clashes_with(b)
 }
 
+// So does any difference in their degrees of freedom.
+pub proof fn degrees_of_freedom_that_differ_clash(
+  a: Measurement,
+  b: Measurement,
+  name: Str,
+  in_a: F64?,
+  in_b: F64?,
+) {
+  require a.has_source_with(name, in_a), b.has_source_with(name, in_b)
+  require in_a != in_b
+
+  claim a.clashes_with(b)
+}
+
 // A generic function's claims are proved only for the types that it's called with, so these call
 // every operation with every kind of operand.
 pub fn with_each_operand(a: Measurement, b: Measurement, x: F64, n: Int) -> List<Measurement> {

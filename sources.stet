@@ -1,8 +1,16 @@
 // The independent sources of error, and a result's sensitivity to each.
 
 // An original reading. Its name is its identity.
-pub data Source { name: Text, value: F64, uncertainty: F64 }
-  where value.is_finite(), uncertainty.is_finite()
+pub data Source {
+  name: Text,
+  value: F64,
+  uncertainty: F64,
+  degrees_of_freedom: F64?,  // This is none if they're unlimited.
+} where value.is_finite(), uncertainty.is_finite(), is_valid_freedom(degrees_of_freedom)
+
+fn is_valid_freedom(degrees_of_freedom: F64?) -> Bool {
+  if degrees_of_freedom is some(count) { count.is_finite() and count >= 1.0 } else { true }
+}
 
 // How far a result moves for each unit that one source moves.
 pub data Term { source: Frozen<Source>, sensitivity: F64 }
