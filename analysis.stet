@@ -45,6 +45,17 @@ pub fn Measurement.breakdown(self) -> List<Contribution> {
   contributions.sorted_by(contribution => -contribution.uncertainty)
 }
 
+// Returns how well the uncertainty itself is known, as u⁴ / Σ (uᵢ⁴ / νᵢ) over the sources. It's
+// none if the degrees of freedom are unlimited.
+pub fn Measurement.degrees_of_freedom(self) -> F64? {
+  claim if result is some(count) { count.is_finite() and count >= 1.0 }
+
+  // There are never fewer than the fewest among the sources that contribute.
+  claim if result is some(count) { freedom.has_source_within(@terms, count) }
+
+  freedom.of_terms(@terms)
+}
+
 // Returns how closely two results' errors move together, from -1 to 1. It's none if either has no
 // uncertainty.
 pub fn Measurement.correlation(self, other: Measurement) -> F64? fails Problem {

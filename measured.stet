@@ -5,6 +5,7 @@ pub module
 
 part analysis, arithmetic, functions, propagation
 
+import ./freedom
 import ./rounding
 import ./roundoff { Roundoff, Step }
 import ./sources { Pair, Source, Term }

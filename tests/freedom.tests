@@ -1,8 +1,10 @@
-import measured { reading }
+import measured { Measurement, exact, reading, sum }
+import ./helpers { is_close }
 
 test "a reading's degrees of freedom are any finite number from 1 up" {
   count = each(1.0, 1.5, 49.0, F64.max_value())
   expect reading("a", 10.0, 0.3, count).breakdown()[0].degrees_of_freedom == count
+  expect reading("a", 10.0, 0.3, count).degrees_of_freedom() == count
 }
 
 test "other degrees of freedom are refused" {
@@ -23,4 +25,79 @@ test "readings that differ only in their degrees of freedom clash" {
   expect a.minus(other) fails :name_clash("a")
   expect other.correlation(a) fails :name_clash("a")
   expect "{a.minus(reading("a", 10.0, 0.3, 4))}" == "0 ± 0"
+}
+
+test "a result's degrees of freedom come from its sources', at any scale" {
+  total = reading("a", 10.0, 0.3, 4).plus(reading("b", 5.0, 0.4, 9))
+  scaled = total.times(each(1.0, -3.0, 1e-100, 1e-300, 1e300))
+  expect scaled.degrees_of_freedom() is some(count) and count.is_near(12.8351, 5e-5)
+}
+
+test "they're unlimited if no limited source contributes" {
+  (limited, unlimited) = (reading("a", 10.0, 0.3, 4), reading("b", 5.0, 0.4))
+  m = each(
+    exact(1.0),
+    unlimited,
+    limited.minus(limited),
+    limited.plus(unlimited).minus(limited),
+    reading("c", 1.0, 0.0, 2).plus(unlimited),
+  )
+
+  expect m.degrees_of_freedom() is none
+}
+
+test "they're unlimited just if they overflow" {
+  unlimited = reading("b", 0.0, 1.0)
+  expect reading("a", 0.0, 1e-77, 1).plus(unlimited).degrees_of_freedom() is some(count)
+    and is_close(count, 1e308)
+  expect reading("a", 0.0, each(1e-78, 1e-200), 1).plus(unlimited).degrees_of_freedom() is none
+  expect reading("a", 0.0, 1.0, 1e308).plus(unlimited).degrees_of_freedom() is none
+}
+
+test "a source that doesn't contribute doesn't count, however few it has" {
+  poor = reading("a", 1.0, 1e300, 1)
+  expect poor.minus(poor).plus(reading("b", 1.0, 1e-300, 49)).degrees_of_freedom() == 49.0
+}
+
+type Halves = Int where 2 <= it <= 200
+type Input { uncertainty: u8, weight: i8, halves: Halves? }
+type Inputs = List<Input> where it.size <= 8
+
+fn Input.freedom(self) -> F64? { @halves.map(halves => F64(halves) / 2.0) }
+
+fn weighted_sum(inputs: [Input]) -> Measurement {
+  sum(List.filled_by(inputs.size, i => {
+    input = inputs[i]
+    reading("x{i}", 1.0, F64(input.uncertainty) / 7.0, input.freedom()).times(F64(input.weight))
+  }))
+}
+
+test "any weighted sum agrees with the plain formula" (inputs: Inputs) {
+  var variance = 0.0, weight = 0.0
+  for input in inputs {
+    part = F64(input.uncertainty) / 7.0 * F64(input.weight)
+    variance += part.powi(2)
+    if input.freedom() is some(own) { weight += part.powi(4) / own }
+  }
+
+  actual = weighted_sum(inputs).degrees_of_freedom()
+  if weight == 0.0 {
+    expect actual is none
+  } else {
+    expect actual is some(count) and is_close(count, variance.powi(2) / weight)
+  }
+}
+
+test "m plus m has as many as m, even where floats run out of digits" (inputs: Inputs) {
+  for scale in [1.0, 0.1, 1e300, 1e-300, 1e-320, 5e-324] {
+    m = weighted_sum(inputs).times(scale)
+    expect m.plus(m).degrees_of_freedom() == m.degrees_of_freedom()
+  }
+}
+
+test "rounding never leaves fewer than the fewest" {
+  // The second source adds less to the true number than rounding can take away.
+  (own, faint) = (F64(each(1..=60)), each(1e-7, 1e-8, 1.3e-8, 1e-9))
+  total = reading("a", 0.0, 0.7, own).plus(reading("b", 0.0, faint, own))
+  expect total.degrees_of_freedom() is some(count) and own <= count <= own * (1.0 + 1e-12)
 }
