@@ -3,12 +3,13 @@
 
 pub module
 
-part analysis, arithmetic, functions, propagation
+part analysis, arithmetic, functions, interval, propagation
 
 import ./freedom
 import ./rounding
 import ./roundoff { Roundoff, Step }
 import ./sources { Pair, Source, Term }
+import ./student
 import ./trials { Estimate, Trial, Trials, finite_or_zero }
 
 // Why a call has no answer.
@@ -22,6 +23,7 @@ pub type Problem =
   | no_slope(Text)  // The named function has no derivative there, as with the sqrt of 0 ± 0.1.
   | out_of_range  // A result, its uncertainty or a sensitivity doesn't fit in an F64.
   | too_few_degrees_of_freedom
+  | coverage_out_of_range
 
 Problem is Shown {
   fn text(self) -> Text {
@@ -35,6 +37,7 @@ Problem is Shown {
       :no_slope(function) => "{function} has no slope at this value, so it can't carry an error"
       :out_of_range => "a result, its uncertainty or a sensitivity is out of range"
       :too_few_degrees_of_freedom => "a reading needs at least 1 degree of freedom"
+      :coverage_out_of_range => "a coverage has to be from 50 to 99.99 percent"
     }
   }
 }
@@ -182,9 +185,13 @@ pub fn Measurement.rounded(self, digits: Digits = 2) -> Rounded {
 pub fn Measurement.format(self, digits: Digits = 2) -> Text {
   claim @prints_as(result, digits)
 
-  curved = if @is_too_curved() { " (too curved to trust)" } else { "" }
-  lost = if @has_lost_digits() { " (digits lost to rounding)" } else { "" }
-  "{@rounded(digits)}{curved}{lost}"
+  "{@rounded(digits)}{warnings(@is_too_curved(), @has_lost_digits())}"
+}
+
+fn warnings(is_too_curved: Bool, has_lost_digits: Bool) -> Text {
+  curved = if is_too_curved { " (too curved to trust)" } else { "" }
+  lost = if has_lost_digits { " (digits lost to rounding)" } else { "" }
+  "{curved}{lost}"
 }
 
 pub Measurement is Shown {
@@ -197,14 +204,15 @@ pub Measurement is Shown {
 
 // Says whether the text is the two rounded numbers, with each warning just if it applies.
 pub spec fn Measurement.prints_as(self, text: Str, digits: Digits) -> Bool {
-  shown = @rounded(digits)
-  both = shown.value.bytes + " ± " + shown.uncertainty
-  numbers = if shown.exponent == 0 {
-    both
-  } else {
-    "(" + both + ")e" + signed_decimal(shown.exponent)
-  }
+  text == with_warnings(numbers_of(@rounded(digits)), @is_too_curved(), @has_lost_digits())
+}
 
-  flagged = if @is_too_curved() { numbers + " (too curved to trust)" } else { numbers }
-  text == if @has_lost_digits() { flagged + " (digits lost to rounding)" } else { flagged }
+spec fn numbers_of(shown: Rounded) -> [u8] {
+  both = shown.value.bytes + " ± " + shown.uncertainty
+  if shown.exponent == 0 { both } else { "(" + both + ")e" + signed_decimal(shown.exponent) }
+}
+
+spec fn with_warnings(numbers: [u8], is_too_curved: Bool, has_lost_digits: Bool) -> [u8] {
+  flagged = if is_too_curved { numbers + " (too curved to trust)" } else { numbers }
+  if has_lost_digits { flagged + " (digits lost to rounding)" } else { flagged }
 }
