@@ -3,12 +3,13 @@
 
 pub module
 
-part analysis, arithmetic, functions, interval, propagation
+part analysis, arithmetic, functions, interval, propagation, repeats
 
 import ./freedom
 import ./rounding
 import ./roundoff { Roundoff, Step }
 import ./sources { Pair, Source, Term }
+import ./statistics
 import ./student
 import ./trials { Estimate, Trial, Trials, finite_or_zero }
 
@@ -24,6 +25,7 @@ pub type Problem =
   | out_of_range  // A result, its uncertainty or a sensitivity doesn't fit in an F64.
   | too_few_degrees_of_freedom
   | coverage_out_of_range
+  | too_few_repeats
 
 Problem is Shown {
   fn text(self) -> Text {
@@ -38,6 +40,7 @@ Problem is Shown {
       :out_of_range => "a result, its uncertainty or a sensitivity is out of range"
       :too_few_degrees_of_freedom => "a reading needs at least 1 degree of freedom"
       :coverage_out_of_range => "a coverage has to be from 50 to 99.99 percent"
+      :too_few_repeats => "it takes at least two repeats to show their scatter"
     }
   }
 }

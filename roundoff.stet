@@ -32,6 +32,19 @@ pub fn of_reading(name: Str, value: F64) -> Roundoff {
   guesses(half_unit(value), splitmix.mix(fnv.hash_64(name)) | outward)
 }
 
+// Returns the rounding of a statistic, which is off by what's known and by up to `size` more.
+pub fn of_estimate(name: Str, size: F64, known: F64 = 0.0) -> Roundoff {
+  guesses(size, splitmix.mix(fnv.hash_64(name)) | outward, known)
+}
+
+// Returns the most that rounding can have moved any of these numbers. That's also the most for
+// their mean, since they may all have gone the same way.
+pub fn most_in(values: [F64]) -> F64 {
+  var largest = 0.0
+  for value in values { largest = max(largest, value.abs()) }
+  if largest == 0.0 { 0.0 } else { half_unit(largest) }
+}
+
 // Returns the rounding that a step adds, when it takes `a` and `b` to this value.
 pub fn of_step(step: Step, a: F64, b: F64, value: F64) -> Roundoff {
   if value == 0.0 and not step.may_underflow(a, b) { return zero }

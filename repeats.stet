@@ -1,0 +1,23 @@
+// A reading that's worked out from repeats of it.
+
+part of measured
+
+// Returns one reading, whose value is the repeats' mean. Its uncertainty is their sample standard
+// deviation over √n, with n - 1 degrees of freedom. Equal repeats have no uncertainty, so add the
+// instrument's resolution as a reading of its own.
+pub fn repeats(name: Str, values: [F64]) -> Measurement fails Problem {
+  claim (fails :too_few_repeats) == (values.size < 2)
+  claim if values.any(value => not value.is_finite()) { fails }
+  claim if succeeds { result.has_source_with(name, F64(values.size - 1)) }
+  claim if succeeds {
+    every other: Text { result.has_source(other) == (other == name) }
+  }
+
+  if values.size < 2 { fail :too_few_repeats }
+  if values.any(value => not value.is_finite()) { fail :not_finite }
+
+  summary = statistics.summarize(values) else fail :out_of_range
+  var average = reading(name, summary.mean.value, summary.uncertainty, F64(values.size - 1))
+  average.roundoff = roundoff.of_estimate(name, roundoff.most_in(values), summary.mean.remainder)
+  average
+}

@@ -1,0 +1,77 @@
+// The statistics of plain numbers, which have to be finite.
+//
+// Every sum is exact, and only the answers are rounded. So the order of the numbers can't matter,
+// data far from zero keep their digits, no step overflows, and a scatter that should be 0 is 0.
+
+import big { Integer }
+
+// A mean, with what was left over when it was rounded to a float.
+pub data Mean { value: F64, remainder: F64 }
+
+// The uncertainty is the sample standard deviation over √n.
+pub data Summary { mean: Mean, uncertainty: F64 }
+
+// Returns none if an answer overflows.
+pub fn summarize(values: [F64]) -> Summary? {
+  require values.size >= 2
+
+  n = values.size
+  Summary {
+    mean: try mean_of(values),
+    uncertainty: try root(comoment(values, values), units(2).mul_int(n).mul_int(n).mul_int(n - 1)),
+  }
+}
+
+fn mean_of(values: [F64]) -> Mean? {
+  (total, divisor) = (total_of(values), units(1).mul_int(values.size))
+  value = try total.divide_to_float(divisor)
+  Mean {
+    value,
+    remainder: try total.sub(total_of([value]).mul_int(values.size)).divide_to_float(divisor),
+  }
+}
+
+// Returns n Σ (x - mean x) (y - mean y), in units squared.
+fn comoment(xs: [F64], ys: [F64]) -> Integer {
+  require xs.size == ys.size
+
+  var products = Integer.from_int(0)
+  for i in 0..xs.size {
+    (x, x_shift) = split(xs[i])
+    (y, y_shift) = split(ys[i])
+    products = products.add(Integer.from_int(x).mul_int(y).shl(x_shift + y_shift))
+  }
+
+  products.mul_int(xs.size).sub(total_of(xs).mul(total_of(ys)))
+}
+
+// Returns the sum, in units.
+fn total_of(values: [F64]) -> Integer {
+  var total = Integer.from_int(0)
+  for value in values {
+    (whole, shift) = split(value)
+    total = total.add(Integer.from_int(whole).shl(shift))
+  }
+
+  total
+}
+
+// Every float is a whole number of units of 2^-1074.
+const unit_bits = 1074
+
+// Returns how many units there are in 1, raised to a power.
+fn units(power: u8) -> Integer { Integer.from_int(1).shl(unit_bits * Int(power)) }
+
+// Returns the (whole, shift) for which the number is whole * 2^shift units.
+fn split(x: F64) -> (Int, Size) {
+  shift = max(x.frexp().1 - 53 + unit_bits, 0)
+  (x.ldexp(unit_bits - shift).to_int() else panic("the number isn't finite"), shift)
+}
+
+// Returns the root of a quotient, which may itself be far outside the range of floats.
+fn root(top: Integer, bottom: Integer) -> F64? {
+  half = (top.magnitude.bit_length() - bottom.magnitude.bit_length()) / 2
+  scaled = try top.shl(max(-2 * half, 0)).divide_to_float(bottom.shl(max(2 * half, 0)))
+  answer = scaled.sqrt().ldexp(half)
+  if answer.is_finite() { answer } else { none }
+}
