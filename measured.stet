@@ -3,7 +3,7 @@
 
 pub module
 
-part analysis, arithmetic, functions, interval, propagation, repeats
+part analysis, arithmetic, functions, interval, line, propagation, repeats
 
 import ./freedom
 import ./rounding
@@ -26,6 +26,9 @@ pub type Problem =
   | too_few_degrees_of_freedom
   | coverage_out_of_range
   | too_few_repeats
+  | too_few_points
+  | unpaired_points  // A line was given more xs than ys, or fewer.
+  | equal_xs
 
 Problem is Shown {
   fn text(self) -> Text {
@@ -41,6 +44,9 @@ Problem is Shown {
       :too_few_degrees_of_freedom => "a reading needs at least 1 degree of freedom"
       :coverage_out_of_range => "a coverage has to be from 50 to 99.99 percent"
       :too_few_repeats => "it takes at least two repeats to show their scatter"
+      :too_few_points => "it takes at least three points to show their scatter about a line"
+      :unpaired_points => "a line needs as many xs as ys"
+      :equal_xs => "a line's xs are all equal, so it has no slope"
     }
   }
 }

@@ -22,6 +22,46 @@ pub fn summarize(values: [F64]) -> Summary? {
   }
 }
 
+// The ordinary least-squares line through some points.
+pub data Fit {
+  mean_x: Mean,
+  level: Mean,  // The height at the mean x, which is the mean y.
+  level_uncertainty: F64,
+  slope: F64,
+  slope_uncertainty: F64,
+  scatter: F64,
+}
+
+// Returns none if the xs are all equal, if an answer overflows, or if the slope or its uncertainty
+// underflows. Those two are multiplied by distances along x, where what they'd lost would matter.
+pub fn fit(xs: [F64], ys: [F64]) -> Fit? {
+  require xs.size == ys.size, xs.size >= 3
+
+  n = xs.size
+  (xx, xy, yy) = (comoment(xs, xs), comoment(xs, ys), comoment(ys, ys))
+
+  // The scatter's square is residual / divisor.
+  residual = xx.mul(yy).sub(xy.mul(xy))
+  divisor = xx.mul(units(2)).mul_int(n).mul_int(n - 2)
+
+  slope = try xy.divide_to_float(xx)
+  slope_uncertainty = try root(residual, xx.mul(xx).mul_int(n - 2))
+  if has_underflowed(slope, xy) or has_underflowed(slope_uncertainty, residual) { return none }
+
+  Fit {
+    mean_x: try mean_of(xs),
+    level: try mean_of(ys),
+    level_uncertainty: try root(residual, divisor.mul_int(n)),
+    slope,
+    slope_uncertainty,
+    scatter: try root(residual, divisor),
+  }
+}
+
+fn has_underflowed(answer: F64, numerator: Integer) -> Bool {
+  answer.abs() < F64.smallest_normal() and not numerator.is_zero()
+}
+
 fn mean_of(values: [F64]) -> Mean? {
   (total, divisor) = (total_of(values), units(1).mul_int(values.size))
   value = try total.divide_to_float(divisor)

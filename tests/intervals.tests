@@ -34,11 +34,11 @@ test "an interval's numbers print as a reading's would" (
   digits: Digits,
 ) {
   x = reading("x", value, uncertainty.abs(), 2) catch :not_finite { return }
-  interval = x.interval() catch :out_of_range {
-    expect value.abs() + 4.31 * x.uncertainty > F64.max_value()
-    return
-  }
 
+  // An overflow is tested below.
+  if value.abs() + 4.303 * x.uncertainty > F64.max_value() { return }
+
+  interval = x.interval()
   shown = reading("wide", value, interval.half_width).rounded(digits)
   expect interval.rounded(digits) == shown
   k = if uncertainty == 0.0 { "1.96" } else { "4.30" }
