@@ -53,17 +53,25 @@ fn fewest_contributing(terms: [Term]) -> F64? {
 
 type Part { variance: F64, degrees_of_freedom: F64? }
 
-// Returns the contributing sources' variances, in a unit that puts the largest near 1.
+// Returns the contributing sources' variances, in a unit that puts the largest near 1. A line's two
+// sources make one part, and have the same degrees of freedom.
 fn variances(terms: [Term]) -> List<Part> {
   contributing = terms.filter(contributes)
   largest = contributing.map(term => split_shift(term).1).max() else return []
-  contributing.map(term => {
+
+  var parts = List<Part>(), lines = Map<Text, Part>()
+  for term in contributing {
     (fraction, exponent) = split_shift(term)
-    Part {
-      variance: fraction.ldexp(exponent - largest).powi(2),
-      degrees_of_freedom: term.source.degrees_of_freedom,
+    variance = fraction.ldexp(exponent - largest).powi(2)
+    degrees_of_freedom = term.source.degrees_of_freedom
+    if term.source.line is some(line) {
+      lines.get_or_insert(line, Part { variance: 0.0, degrees_of_freedom }).variance += variance
+    } else {
+      parts.push(Part { variance, degrees_of_freedom })
     }
-  })
+  }
+
+  parts + lines.values()
 }
 
 // Returns a term's shift as a fraction and a power of two. That keeps its digits however small it

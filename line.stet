@@ -30,10 +30,26 @@ pub fn line(name: Str, xs: [F64], ys: [F64]) -> Line fails Problem {
 
   fit = statistics.fit(xs, ys) else fail :out_of_range
   degrees_of_freedom = F64(xs.size - 2)
+  slope = Source {
+    name: "{name} slope",
+    value: fit.slope,
+    uncertainty: fit.slope_uncertainty,
+    degrees_of_freedom,
+    line: name,
+  }
+
+  level = Source {
+    name: "{name} level",
+    value: fit.level.value,
+    uncertainty: fit.level_uncertainty,
+    degrees_of_freedom,
+    line: name,
+  }
+
   Line {
     scatter: fit.scatter,
-    slope: reading("{name} slope", fit.slope, fit.slope_uncertainty, degrees_of_freedom),
-    level: reading("{name} level", fit.level.value, fit.level_uncertainty, degrees_of_freedom),
+    slope: of_source(slope, roundoff.of_reading(slope.name, slope.value)),
+    level: of_source(level, roundoff.of_reading(level.name, level.value)),
     mean_x: exact(fit.mean_x.value),
     x_remainder: fit.mean_x.remainder,
     y_remainder: fit.level.remainder,

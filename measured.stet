@@ -84,7 +84,7 @@ pub spec fn Measurement.has_source_with(self, name: Str, degrees_of_freedom: F64
 // Says whether this has each of the other's readings, with its numbers unchanged.
 pub spec fn Measurement.keeps_readings_of(self, other: Measurement) -> Bool {
   every term in other.terms {
-    any kept in @terms { kept.source == term.source }
+    any kept in @terms { kept.source.is_same_as(term.source) }
   }
 }
 
@@ -136,12 +136,17 @@ pub fn reading(
   }
 
   source = Source { name, value, uncertainty: uncertainty.abs(), degrees_of_freedom }
+  of_source(source, roundoff.of_reading(name, value))
+}
+
+// Returns the measurement that depends on this source alone.
+fn of_source(take source: Source, guesses: Roundoff) -> Measurement {
   Measurement {
-    value,
+    value: source.value,
     uncertainty: source.uncertainty,
+    trials: trials.of_source(source.name, source.uncertainty),
+    roundoff: guesses,
     terms: [Term { source: Frozen.of(source), sensitivity: 1.0 }],
-    trials: trials.of_source(name, uncertainty),
-    roundoff: roundoff.of_reading(name, value),
   }
 }
 

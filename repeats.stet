@@ -17,7 +17,12 @@ pub fn repeats(name: Str, values: [F64]) -> Measurement fails Problem {
   if values.any(value => not value.is_finite()) { fail :not_finite }
 
   summary = statistics.summarize(values) else fail :out_of_range
-  var average = reading(name, summary.mean.value, summary.uncertainty, F64(values.size - 1))
-  average.roundoff = roundoff.of_estimate(name, roundoff.most_in(values), summary.mean.remainder)
-  average
+  source = Source {
+    name,
+    value: summary.mean.value,
+    uncertainty: summary.uncertainty,
+    degrees_of_freedom: F64(values.size - 1),
+  }
+
+  of_source(source, roundoff.of_estimate(name, roundoff.most_in(values), summary.mean.remainder))
 }

@@ -6,11 +6,25 @@ pub data Source {
   value: F64,
   uncertainty: F64,
   degrees_of_freedom: F64?,  // This is none if they're unlimited.
-} where value.is_finite(), uncertainty.is_finite(), is_valid_freedom(degrees_of_freedom)
+  // The name of the line whose scatter gave this its uncertainty. It's no part of the identity.
+  line: Text? = none,
+}
+  where value.is_finite(),
+    uncertainty.is_finite(),
+    uncertainty >= 0.0,
+    is_valid_freedom(degrees_of_freedom)
 
 fn is_valid_freedom(degrees_of_freedom: F64?) -> Bool {
   if degrees_of_freedom is some(count) { count.is_finite() and count >= 1.0 } else { true }
 }
+
+// Says whether the two are one reading, which is when they have the same name and numbers.
+pub spec fn Source.is_same_as(self, other: Source) -> Bool {
+  @is_reading(other.name, other.value, other.uncertainty)
+    and @degrees_of_freedom == other.degrees_of_freedom
+}
+
+fn Source.numbers(self) -> (F64, F64, F64?) { (@value, @uncertainty, @degrees_of_freedom) }
 
 // How far a result moves for each unit that one source moves.
 pub data Term { source: Frozen<Source>, sensitivity: F64 }
@@ -38,7 +52,7 @@ spec fn Source.is_reading(self, name: Str, value: F64, uncertainty: F64) -> Bool
 pub spec fn is_carried(terms: [Term], source: Source, sensitivity: F64) -> Bool {
   (sensitivity == 0.0 or has_name(terms, source.name)) and every term in terms {
     if term.source.name == source.name {
-      term.source == source and identical(term.sensitivity, sensitivity)
+      term.source.is_same_as(source) and identical(term.sensitivity, sensitivity)
     }
   }
 }
@@ -46,7 +60,9 @@ pub spec fn is_carried(terms: [Term], source: Source, sensitivity: F64) -> Bool 
 // Says whether a source on the left and a different one on the right have the same name.
 pub spec fn has_clash(left: [Term], right: [Term]) -> Bool {
   any a in left {
-    any b in right { a.source.name == b.source.name and a.source != b.source }
+    any b in right {
+      a.source.name == b.source.name and not a.source.is_same_as(b.source)
+    }
   }
 }
 
@@ -97,7 +113,7 @@ pub data Pair { source: Frozen<Source>, left: F64, right: F64 }
 
 spec fn keeps_sources(pairs: [Pair], terms: [Term]) -> Bool {
   every term in terms {
-    any pair in pairs { pair.source == term.source }
+    any pair in pairs { pair.source.is_same_as(term.source) }
   }
 }
 
@@ -157,8 +173,11 @@ pub fn pair_up(left: [Term], right: [Term]) -> List<Pair> {
       pairs.push(Pair { source: right[j].source, left: 0.0, right: right[j].sensitivity })
       j += 1
     } else {
-      source = left[i].source
-      if source != right[j].source { fail NameClash { name: source.name } }
+      (first, second) = (left[i].source, right[j].source)
+      if first.numbers() != second.numbers() { fail NameClash { name: first.name } }
+
+      // A line's source stays the line's when it meets a copy that was entered as a reading.
+      source = if second.line is none { first } else { second }
       pairs.push(Pair { source, left: left[i].sensitivity, right: right[j].sensitivity })
       i += 1
       j += 1

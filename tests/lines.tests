@@ -39,6 +39,41 @@ test "a sample's concentration is read off a line" {
   expect "{dye().y_at(5)}" == "0.5025 ± 0.0035"
 }
 
+test "a line's two sources count as one in a result's degrees of freedom" {
+  correction = thermometer().y_at(30)
+  expect correction.degrees_of_freedom() == 9.0
+  expect "{correction.interval()}" == "-0.1494 ± 0.0094 (95%, k = 2.26)"
+
+  concentration = dye().x_at(sample())
+  expect concentration.degrees_of_freedom() is some(count) and count.is_near(4.6315, 5e-5)
+  expect "{concentration.interval()}" == "5.11 ± 0.14 (95%, k = 2.63)"
+  expect concentration.plus(concentration).degrees_of_freedom()
+    == concentration.degrees_of_freedom()
+}
+
+test "they do so whatever comes between their names" {
+  between = reading("dye mass", 0.0, dye().y_at(7).uncertainty, 3)
+  expect dye().y_at(7).plus(between).degrees_of_freedom() is some(count) and is_close(count, 6.0)
+}
+
+test "two lines count as two, even with the same scatter" {
+  twin = line(each("dye 2", "dye level", ""), concentrations, absorbances)
+  expect dye().y_at(7).plus(twin.y_at(7)).degrees_of_freedom() == 6.0
+}
+
+test "so do two readings that are only named like a line's sources" {
+  level = reading("dye level", 1.0, dye().slope().uncertainty, 3)
+  slope = each(reading("dye slope", 1.0, level.uncertainty, 3), dye().slope())
+  expect level.plus(slope).degrees_of_freedom() == 6.0
+}
+
+test "a reading with the name and numbers of a line's source is that source" {
+  (slope, y) = (dye().slope(), dye().y_at(7))
+  entered = reading("dye slope", slope.value, slope.uncertainty, 3)
+  expect "{slope.minus(entered)}" == "0 ± 0"
+  expect each(y.plus(entered), entered.plus(y)).degrees_of_freedom() == 3.0
+}
+
 test "the line's errors cancel on the way there and back" {
   x = reading("x", 11.0, 0.1)
   back = dye().x_at(dye().y_at(x))
@@ -88,6 +123,7 @@ test "any line agrees with the textbook formulas, at any scale" (points: List<Po
     }
 
     expect not y.is_too_curved()
+    expect y.degrees_of_freedom() == if y.uncertainty == 0.0 { none } else { some(n - 2.0) }
   }
 }
 
