@@ -46,11 +46,16 @@ pub fn line(name: Str, xs: [F64], ys: [F64]) -> Line fails Problem {
     line: name,
   }
 
+  (x_error, y_error) = (roundoff.most_in(xs), roundoff.most_in(ys))
+  tilt = fit.most_tilt(x_error, y_error) + roundoff.most_in([fit.slope])
   Line {
     scatter: fit.scatter,
-    slope: of_source(slope, roundoff.of_reading(slope.name, slope.value)),
-    level: of_source(level, roundoff.of_reading(level.name, level.value)),
-    mean_x: exact(fit.mean_x.value),
+    slope: of_source(slope, roundoff.of_estimate(slope.name, tilt)),
+    level: of_source(level, roundoff.of_estimate(level.name, y_error)),
+    mean_x: Measurement {
+      ..exact(fit.mean_x.value),
+      roundoff: roundoff.of_estimate("{name} mean x", x_error),
+    },
     x_remainder: fit.mean_x.remainder,
     y_remainder: fit.level.remainder,
   }

@@ -34,6 +34,7 @@ pub fn of_reading(name: Str, value: F64) -> Roundoff {
 
 // Returns the rounding of a statistic, which is off by what's known and by up to `size` more.
 pub fn of_estimate(name: Str, size: F64, known: F64 = 0.0) -> Roundoff {
+  if not size.is_finite() { return [F64.infinity(); count] }
   guesses(size, splitmix.mix(fnv.hash_64(name)) | outward, known)
 }
 

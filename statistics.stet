@@ -30,6 +30,7 @@ pub data Fit {
   slope: F64,
   slope_uncertainty: F64,
   scatter: F64,
+  spread: F64,  // The root mean square of the xs' distances from their mean.
 }
 
 // Returns none if the xs are all equal, if an answer overflows, or if the slope or its uncertainty
@@ -55,7 +56,20 @@ pub fn fit(xs: [F64], ys: [F64]) -> Fit? {
     slope,
     slope_uncertainty,
     scatter: try root(residual, divisor),
+    spread: try root(xx, units(2).mul_int(n).mul_int(n)),
   }
+}
+
+// Returns the most that the slope can change if each x and each y moves by up to so much. That's
+// infinite if the xs might then all be equal.
+pub fn Fit.most_tilt(self, x_error: F64, y_error: F64) -> F64 {
+  least_spread = @spread - x_error
+  if least_spread <= 0.0 { return F64.infinity() }
+
+  // A point that moves gets nearer to the line or further from it, and its residual gets a new
+  // lever. The Cauchy-Schwarz inequality bounds both.
+  stretch = x_error / least_spread
+  y_error / least_spread + @slope.abs() * stretch + @scatter * stretch / least_spread
 }
 
 fn has_underflowed(answer: F64, numerator: Integer) -> Bool {
