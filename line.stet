@@ -35,7 +35,7 @@ pub fn line(name: Str, xs: [F64], ys: [F64]) -> Line fails Problem {
     value: fit.slope,
     uncertainty: fit.slope_uncertainty,
     degrees_of_freedom,
-    line: name,
+    line: Frozen.of(name),
   }
 
   level = Source {
@@ -43,7 +43,7 @@ pub fn line(name: Str, xs: [F64], ys: [F64]) -> Line fails Problem {
     value: fit.level.value,
     uncertainty: fit.level_uncertainty,
     degrees_of_freedom,
-    line: name,
+    line: Frozen.of(name),
   }
 
   (x_error, y_error) = (roundoff.most_in(xs), roundoff.most_in(ys))

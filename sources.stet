@@ -7,7 +7,7 @@ pub data Source {
   uncertainty: F64,
   degrees_of_freedom: F64?,  // This is none if they're unlimited.
   // The name of the line whose scatter gave this its uncertainty. It's no part of the identity.
-  line: Text? = none,
+  line: Frozen<Text>? = none,
 }
   where value.is_finite(),
     uncertainty.is_finite(),
@@ -173,7 +173,8 @@ pub fn pair_up(left: [Term], right: [Term]) -> List<Pair> {
       pairs.push(Pair { source: right[j].source, left: 0.0, right: right[j].sensitivity })
       j += 1
     } else {
-      (first, second) = (left[i].source, right[j].source)
+      first = left[i].source
+      second = right[j].source
       if first.numbers() != second.numbers() { fail NameClash { name: first.name } }
 
       // A line's source stays the line's when it meets a copy that was entered as a reading.
