@@ -15,6 +15,11 @@ pub type Line {
   y_remainder: F64,
 }
 
+// Says whether the result has both of this line's sources.
+pub spec fn Line.is_source_of(self, result: Measurement) -> Bool {
+  result.keeps_readings_of(@level) and result.keeps_readings_of(@slope)
+}
+
 // Fits the ordinary least-squares line to the points (xs[i], ys[i]). Its two sources are named
 // "name level" and "name slope", and have n - 2 degrees of freedom.
 pub fn line(name: Str, xs: [F64], ys: [F64]) -> Line fails Problem {
@@ -22,6 +27,13 @@ pub fn line(name: Str, xs: [F64], ys: [F64]) -> Line fails Problem {
   claim (fails :too_few_points) == (xs.size == ys.size and xs.size < 3)
   claim if xs.any(x => not x.is_finite()) or ys.any(y => not y.is_finite()) { fails }
   claim if xs.all(x => x == xs[0]) { fails }
+  claim if succeeds {
+    result.level.has_source_with("{name} level", F64(xs.size - 2))
+  }
+
+  claim if succeeds {
+    result.slope.has_source_with("{name} slope", F64(xs.size - 2))
+  }
 
   if xs.size != ys.size { fail :unpaired_points }
   if xs.size < 3 { fail :too_few_points }
@@ -65,12 +77,21 @@ pub fn Line.slope(self) -> Measurement { @slope }
 
 // Returns the line's height at an x, which may be outside the points' range.
 pub fn Line.y_at(self, x: any Operand) -> Measurement fails Problem {
+  claim if succeeds {
+    @is_source_of(result) and result.keeps_readings_of(x.measurement())
+  }
+
   run = x.measurement().minus(@mean_x).minus(@x_remainder)
   @level.plus(run.times(@slope).plus(@y_remainder))
 }
 
 // Returns the x at which the line has this height. A flat line's fails as a division by zero.
 pub fn Line.x_at(self, y: any Operand) -> Measurement fails Problem {
+  claim if @slope.value == 0.0 { fails }
+  claim if succeeds {
+    @is_source_of(result) and result.keeps_readings_of(y.measurement())
+  }
+
   rise = y.measurement().minus(@level).minus(@y_remainder)
   @mean_x.plus(rise.divided_by(@slope).plus(@x_remainder))
 }

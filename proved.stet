@@ -1,5 +1,5 @@
 // Laws that span several calls. This file is only here for its proofs, and users can't import it.
-import ./measured { Measurement, Operand }
+import ./measured { Line, Measurement, Operand }
 
 pub fn minus_itself(m: Measurement) -> Measurement {
   claim succeeds and result.value == 0.0 and result.uncertainty == 0.0
@@ -52,4 +52,8 @@ pub fn with_each_operand(a: Measurement, b: Measurement, x: F64, n: Int) -> List
 
 fn each_operation(a: Measurement, b: any Operand) -> List<Measurement> {
   [a.plus(b), a.minus(b), a.times(b), a.divided_by(b), a.pow(b), a.hypot(b), a.atan2(b)]
+}
+
+pub fn read_with_each_operand(line: Line, m: Measurement, x: F64, n: Int) -> List<Measurement> {
+  [line.y_at(m), line.y_at(x), line.y_at(n), line.x_at(m), line.x_at(x), line.x_at(n)]
 }
