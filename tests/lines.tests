@@ -95,6 +95,13 @@ test "so do data whose mean falls between two floats" {
   expect is_close(line("a", others, far).x_at(far[0]).value, line("a", others, near).x_at(1).value)
 }
 
+test "an answer that's far from zero is the nearest float" {
+  (near, others, at) = ([1.0, 2.0, 4.0], [3.0, 5.0, 12.0], each(0..20))
+  far = near.map(x => x + 4e15)
+  expect line("a", others, far).y_at(at).value == line("a", others, near).y_at(at).value + 4e15
+  expect line("a", far, others).x_at(at).value == line("a", near, others).x_at(at).value + 4e15
+}
+
 type Point { x: i8, y: i8 }
 
 test "any line agrees with the textbook formulas, at any scale" (points: List<Point>, at: i8) {
