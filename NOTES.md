@@ -42,7 +42,8 @@ None.
 - A line fails with `:out_of_range` if its slope or the slope's uncertainty is under 2.2e-308
   without being 0, since a float would lose its digits.
 - Rule 8 covers repeats and a line's two sources. A reading with the name and all the numbers of one
-  of those is that source. One that's only named like a line's source counts by itself.
+  of those is that source. One that's only named like a line's source counts by itself. Two lines
+  with one name share their sources if those numbers agree, even if one's xs are shifted.
 - For degrees of freedom, a source contributes unless its sensitivity or its uncertainty is 0, even
   if their product is too small for a float.
 - Degrees of freedom or a coverage that's NaN or infinite fails with `:not_finite`.

@@ -28,25 +28,73 @@ fn main() {
 ```
 
 **A reading's name is its identity.** Give each independent reading its own, or use `readings`,
-which numbers them. Two with the same name, value and uncertainty are one source, and if only the
-name is the same, combining them fails.
+which numbers them. Two with the same name, value, uncertainty and degrees of freedom are one
+source, and if any of those numbers differs, combining them fails.
 
 demo/main.stet is a longer example, which `stet build demo/main.stet -o tmp/demo` builds.
+
+## From repeats and a calibration line to an interval
+
+```stet
+import lab/measured { line, repeats }
+
+fn main() {
+  // The concentrations of five standards, and their absorbances.
+  dye = line("dye", [0.0, 2.0, 4.0, 6.0, 8.0], [0.012, 0.205, 0.398, 0.611, 0.794])
+  sample = repeats("sample", [0.512, 0.520, 0.507])
+
+  concentration = dye.x_at(sample)
+  Console.print("{concentration}")  // 5.107 ± 0.052
+  for source in concentration.breakdown() {
+    // sample 0.538, dye level 0.401, dye slope 0.061
+    Console.print("{source.name} {source.share.to_fixed(3)}")
+  }
+
+  if concentration.degrees_of_freedom() is some(n) { Console.print(n.to_fixed(4)) }  // 4.6315
+  Console.print("{concentration.interval()}")  // 5.11 ± 0.14 (95%, k = 2.63)
+  Console.print("{dye.y_at(5)}")  // 0.5025 ± 0.0035
+}
+```
+
+**Repeats** make one reading. Its value is their mean, and its uncertainty is their sample standard
+deviation over √n, with n − 1 degrees of freedom. Equal repeats have no uncertainty, so **add the
+instrument's resolution** as a reading of its own. For a display that counts in steps of 0.01,
+that's `.plus(reading("resolution", 0.0, 0.01 / F64(12).sqrt()))`.
+
+**A line** is the ordinary least-squares one. Its `scatter` s is the root of the squared residuals'
+sum over n − 2. It has two independent sources, each with n − 2 degrees of freedom: "NAME level" is
+its height at the mean x, with uncertainty s / √n, and "NAME slope" has s / √Σ (x − mean x)². You
+may read it outside its points' range. A flat line's x fails as a division by zero.
+
+The order of repeats or points changes nothing, and data far from zero, such as timestamps, keep
+their accuracy. 100,000 of either take about a tenth of a second or less.
+
+**Degrees of freedom** say how well an uncertainty is itself known. A reading may be given any
+finite number from 1 up, and otherwise they're unlimited, which is reported as `none`. A result has
+u⁴ / Σ (uᵢ⁴ / νᵢ), where a line's two sources count as one. They're unlimited if no limited source
+contributes, or if that overflows.
+
+**An interval** reaches k uncertainties to each side, where k is Student's two-sided t at the
+result's degrees of freedom, or the normal factor if they're unlimited. Its coverage is a percentage
+from 50 to 99.99. It prints with the result's own warnings, and **the flag for a curve looks only
+2.4 uncertainties out, however wide the interval.**
 
 ## Calls
 
 | To | Use |
 |-|-|
-| Make a measurement | `reading(name, value, uncertainty)`, `readings(name, values, uncertainty)`, `exact(value)` |
+| Make a measurement | `reading(name, value, uncertainty, degrees_of_freedom = none)`, `readings(name, values, uncertainty)`, `repeats(name, values)`, `exact(value)` |
+| Fit a line, and read it | `line(name, xs, ys)`, `l.scatter`, `l.slope()`, `l.y_at(x)`, `l.x_at(y)` |
 | Combine it with another, or with a plain number | `plus`, `minus`, `times`, `divided_by`, `pow`, `hypot`, `atan2` |
 | Apply a function | `negated`, `abs`, `sqrt`, `cbrt`, `exp`, `ln`, `log2`, `log10`, `sin`, `cos`, `tan`, `asin`, `acos`, `atan`, `sinh`, `cosh`, `tanh`, `asinh`, `acosh`, `atanh` |
 | Combine a list | `sum(items)`, `mean(items)` |
-| Read a result | `m.value`, `m.uncertainty`, `m.sensitivity(name)` |
+| Read a result | `m.value`, `m.uncertainty`, `m.sensitivity(name)`, `m.degrees_of_freedom()` |
 | Rank its sources | `m.breakdown()` |
 | Compare two results' errors | `a.correlation(b)`, `a.covariance(b)` |
 | Check the linear approximation | `m.is_too_curved(tolerance = 0.2)`, `m.linearity_error()` |
 | Check the floats behind it | `m.has_lost_digits()` |
 | Print it | `"{m}"`, `m.format(digits = 2)`, or `m.rounded(digits = 2)` for the separate parts |
+| Get its interval | `m.interval(coverage = 95)`, which has `low`, `high`, `half_width` and `k`, and prints in the same three ways |
 
 Angles are in radians. A call that has no answer fails with a `Problem`, such as
 `:division_by_zero`, `:outside_domain("ln")` or `:no_slope("sqrt")`.
@@ -101,7 +149,9 @@ comes if any guess is larger than the uncertainty. So it's an estimate:
   exactly 1 plus 0 ± 1e-9. It often does when a formula's uncertainty cancels to nothing but
   rounding, as in sin² + cos².
 - The warning never goes once rounding may have overflowed, or passed a pole of `divided_by`, `pow`
-  or `tan`.
+  or `tan`, or may be all that separates a line's xs.
+- For repeats and lines it takes the worst case, in which every number is off by as much as the
+  largest may be. So it can warn of a right answer whose scatter is under about √n gaps.
 
 ## What's proved
 
@@ -113,8 +163,8 @@ The proofs cover operands that are a measurement, an `F64` or an `Int`, and call
 - The value of each operation and function is what the same one gives for plain floats. That of a
   `mean` is that of the `sum`, divided by the count.
 - Values, uncertainties, sensitivities, covariances and linearity errors are finite, and no
-  uncertainty is negative. `reading` and `exact` accept just the numbers for which that holds, and
-  keep them as they were given.
+  uncertainty is negative. `reading` and `exact` accept just the numbers for which that holds, with
+  any degrees of freedom finite and at least 1, and keep them as they were given.
 - A correlation is from -1 to 1, and is none just if one of the results has no uncertainty.
 
 **Sources**
@@ -122,16 +172,29 @@ The proofs cover operands that are a measurement, an `F64` or an `Int`, and call
   operands, and no others.
 - A breakdown lists each of a result's sources exactly once, and nothing else, from the largest
   contribution to the smallest, with ties in order of name. Each share is from 0 to 1.
-  `sensitivity` knows just those sources, and agrees with the breakdown.
-- A reading holds the value and the uncertainty that it was given, and every result holds its
-  operands' readings unchanged.
-- If two measurements hold readings that have one name but differ in either number, every operation
-  on the two fails. `correlation` and `covariance` report a name clash just then.
+  `sensitivity` knows just those sources, and agrees with the breakdown. The breakdown gives each
+  source's own degrees of freedom.
+- A reading holds the value, the uncertainty and the degrees of freedom that it was given, and every
+  result holds its operands' readings with those numbers unchanged.
+- If two measurements hold readings that have one name but differ in any of the three, every
+  operation on the two fails. `correlation` and `covariance` report a name clash just then.
+- Repeats have one source, with n − 1 degrees of freedom. A line's level and slope have n − 2, and
+  its y at an x and its x at a y have both, as well as the sources of what was passed.
+
+**Degrees of freedom and intervals**
+- A result's degrees of freedom are unlimited if no limited source contributes. If they're limited,
+  they're finite, and never fewer than the fewest among the sources that contribute. The code
+  enforces that floor on every call, so this doesn't show that the formula is right.
+- An interval has its result's value and warnings. Its half-width is its k times the uncertainty,
+  its ends are the value minus and plus that, and all three are finite.
 
 **Refusals**
 - `sqrt`, `ln`, `log2`, `log10`, `asin`, `acos`, `acosh`, `atanh` and `pow` fail with
   `:outside_domain` just where they're undefined. `divided_by` and `pow` fail with
   `:division_by_zero` just for a divisor of 0, or a negative power of 0. An empty list has no mean.
+- These always fail: under two repeats, under three points, xs and ys that don't pair up, xs that
+  are all equal, a repeat or a point that isn't finite, the x of a line whose slope is 0, and a
+  coverage outside 50 to 99.99.
 
 **Printing**
 - `rounded` gives the value and the uncertainty rounded to the same decimal place, on either side of
@@ -140,6 +203,8 @@ The proofs cover operands that are a measurement, an `F64` or an `Int`, and call
   a tie going away from zero. The proof starts from the decimal digits that Stet gives for a float.
 - `format` and `"{m}"` print those two numbers and their exponent, and then one warning just if
   `is_too_curved()`, and the other just if `has_lost_digits()`.
+- An interval's value and half-width are rounded and printed in the same way, so they end at the
+  same decimal place, and the warnings come last. The text of the coverage and k is only tested.
 
 ## What's only tested
 
@@ -147,7 +212,7 @@ The proofs cover operands that are a measurement, an `F64` or an `Int`, and call
   a `sum`. They're compared with finite differences, with textbook derivatives on both
   sides of zero, with a plain model on generated formulas, with logarithms across the range of
   floats, and with example H.2 of the Guide to the Expression of Uncertainty in Measurement.
-- That an operation succeeds when it has an answer, when it fails with `:no_slope` or
+- That a call succeeds when it has an answer, when it fails with `:no_slope` or
   `:out_of_range`, and that `atan2` refuses the origin.
 - That no call panics, which is tried with readings at the ends of the float range.
 - Which formulas are flagged. The linearity error of each operation is compared with plain
@@ -157,6 +222,15 @@ The proofs cover operands that are a measurement, an `F64` or an `Int`, and call
 - Which results have lost digits. Drawn formulas and long calculations are compared with 800-bit
   arithmetic, and every function is given an operand whose rounding is known. Ordinary readings get
   no warning from any operation, or in thousands of steps.
+- The values and uncertainties of repeats and lines, and a line's scatter. They're compared with the
+  textbook formulas at many scales and far from zero, and with example H.3 of the same Guide. Their
+  warning of lost digits is compared with the same data near zero.
+- That the order of repeats or points changes nothing, that equal repeats are exact, and that
+  100,000 take under a second.
+- The number of a result's degrees of freedom, which is compared with the plain formula, that a
+  line's sources count as one, and that m plus m has exactly as many as m.
+- That k is right to a part in a million. It's compared with a table from 40-digit arithmetic, and
+  with the closed forms for 1, 2 and unlimited degrees of freedom.
 - How `readings` names a series, and when two printed numbers share an exponent.
 
 A negative or non-finite `tolerance`, or `digits` outside 1 to 17, is the caller's mistake. That's
