@@ -1,7 +1,8 @@
 # Notes
 
 ## Open questions
-None.
+- Which screened repeat is the suspect if the highest and the lowest are equally far from the mean?
+  The ticket doesn't say, and rule 13 rules out going by their order. For now it's the highest.
 
 ## Rules that must always hold
 1. A measurement minus itself is exactly zero, with no uncertainty, and prints with no warning.
@@ -25,6 +26,9 @@ None.
 11. Using a source again adds no degrees of freedom: m plus m has as many as m.
 12. A printed interval's value is rounded to the same decimal place as its half-width.
 13. The order of repeats or of a line's points changes nothing, not even identity.
+14. Screening leaves out at most one repeat, and always gives its value. Plain repeats and lines are
+    never screened.
+15. A screened reading is the very one that the kept numbers give as plain repeats with that name.
 
 ## Other rules
 - A source whose error cancels stays in the breakdown, with a share of 0. Ties are in order of name.
@@ -39,6 +43,9 @@ None.
   plausible readings would take it, or a step on the way, past the largest float.
 - Repeats and a line's points are added up exactly, so no step overflows. They fail only if an
   answer doesn't fit, and the repeats 1e308 and 1e308 give 1e308.
+- Screening measures distances from the mean exactly, between the floats that were passed in. So
+  their rounding may settle what's a tie in decimals.
+- If the stray's value occurs several times, just one of them is left out.
 - A line fails with `:out_of_range` if its slope or the slope's uncertainty is under 2.2e-308
   without being 0, since a float would lose its digits.
 - Rule 8 covers repeats and a line's two sources. A reading with the name and all the numbers of one
