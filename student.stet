@@ -19,6 +19,24 @@ pub fn coverage_factor(probability: F64, degrees_of_freedom: F64?) -> F64 {
   k
 }
 
+// Returns the k for which t is outside -k to k with this probability, which is from 1e-20 to 0.04.
+// That's the `coverage_factor` of 1 - probability, but the subtraction would lose a small one's
+// digits.
+pub fn tail_factor(probability: F64, degrees_of_freedom: F64) -> F64 {
+  t = Distribution(degrees_of_freedom)
+
+  // This is Newton's method from below again, since over 4% of any t is beyond 2. The longest
+  // search takes under 60 steps.
+  var k = 2.0
+  for _ in 0..100 {
+    step = (t.tails(k) - probability) / (2.0 * t.density(k))
+    k += step
+    if step < 1e-9 * k { break }
+  }
+
+  k
+}
+
 // With this many, t and the normal distribution agree in every digit that a float holds.
 const as_good_as_unlimited = 1e20
 
@@ -53,6 +71,21 @@ fn Distribution.coverage(self, k: F64) -> F64 {
   } else {
     1.0 - edges / @freedom * series(a, @freedom / 2.0 + 1.0, @freedom / (@freedom + square))
   }
+}
+
+// Returns the probability of being outside -k to k, for a k of at least 2. This is Gauss's
+// continued fraction for the tails' series. Its terms are all positive, so no digits cancel, and a
+// hundred of them are enough for a float.
+fn Distribution.tails(self, k: F64) -> F64 {
+  (square, half) = (k * k, @freedom / 2.0)
+  var fraction = 1.0
+  for level in reverse 1..=100 {
+    n = F64(level)
+    term = n / square * (half + (n - 1.0) / 2.0) / (half + n - 1.0) * half / (half + n)
+    fraction = 1.0 + term / fraction
+  }
+
+  2.0 * k * @density(k) * (1.0 / square + 1.0 / @freedom) / fraction
 }
 
 // Returns 1 + (a / b) x + (a (a + 1) / (b (b + 1))) x² + …, for an x of at most a half. For a

@@ -51,3 +51,22 @@ test "k falls to the normal factor as the degrees of freedom grow, up to the lar
     expect is_right(coverage_factor(probability, many), normal)
   }
 }
+
+test "the factor for a tail is the factor for the coverage that it leaves" {
+  probability = each(0.04, 0.01, 0.0027, 0.0001)
+  var freedom = 1.0
+  while freedom < 1e18 {
+    expect is_right(tail_factor(probability, freedom), coverage_factor(1.0 - probability, freedom))
+    freedom *= 1.5
+  }
+}
+
+test "it matches the closed forms, however small the tail" {
+  var p = 0.04
+  while p >= 1e-20 {
+    expect is_right(tail_factor(p, 1.0), 1.0 / (p * pi / 2.0).tan())
+    expect is_right(tail_factor(p, 2.0), (1.0 - p) * (2.0 / (p * (2.0 - p))).sqrt())
+    expect is_right((tail_factor(p, as_good_as_unlimited) / F64(2).sqrt()).erfc(), p)
+    p /= 1.5
+  }
+}
