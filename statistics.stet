@@ -22,6 +22,29 @@ pub fn summarize(values: [F64]) -> Summary? {
   }
 }
 
+// One number's position, and how many sample standard deviations it is from the mean.
+pub data Extreme { at: Size, deviations: F64 }
+
+// Returns the number that's furthest from the mean, or none if they're all equal. If the highest
+// and the lowest are equally far, it's the highest.
+pub fn furthest(values: [F64]) -> Extreme? {
+  require values.size >= 2
+
+  // Going by the bits tells -0 from 0, so that not even that choice depends on the order.
+  lowest = try values.find_min_by(value => value.ordered_bits())
+  highest = try values.find_max_by(value => value.ordered_bits())
+  if values[lowest] == values[highest] { return none }
+
+  // These are n times the two distances, in units.
+  (n, total) = (values.size, total_of(values))
+  below = total.sub(total_of([values[lowest]]).mul_int(n))
+  above = total_of([values[highest]]).mul_int(n).sub(total)
+  (at, distance) = if below.compare(above) > 0 { (lowest, below) } else { (highest, above) }
+
+  deviations = root(distance.mul(distance).mul_int(n - 1), comoment(values, values).mul_int(n))
+  Extreme { at, deviations: deviations else panic("no number is √n deviations from the mean") }
+}
+
 // The ordinary least-squares line through some points.
 pub data Fit {
   mean_x: Mean,

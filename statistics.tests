@@ -19,3 +19,39 @@ test "no way of moving the points tilts a line by more than its most_tilt" (poin
 test "that holds for a flat line, which only its residuals can tilt" {
   check_tilt([1.0, 2.0, 3.0], [0.0, 9.0, 0.0], 0.125, 0.0)
 }
+
+// Says whether the furthest number is the last, and is so many deviations out to three decimals.
+fn ends_with_furthest(values: [F64], deviations: F64) -> Bool {
+  furthest(values) is some(extreme)
+    and extreme.at == values.size - 1
+    and extreme.deviations.is_near(deviations, 5e-4)
+}
+
+test "the furthest number's distance is in deviations of all the numbers" {
+  (fifth, deviations) = each((44.97, 1.785), (44.19, 1.722), (44.17, 1.710))
+  expect ends_with_furthest([43.97, 43.91, 43.99, 43.95, fifth], deviations)
+}
+
+test "so it is among a thousand others" {
+  others = List.filled(500, 9.0) + List.filled(500, 11.0)
+  expect ends_with_furthest(others + [14.0], 3.964) and ends_with_furthest(others + [14.2], 4.159)
+}
+
+test "equal numbers have no furthest" {
+  expect furthest([0.1, 0.1, 0.1]) is none and furthest([0.0, -0.0]) is none
+}
+
+test "of two that are equally far, the furthest is the highest" {
+  expect ends_with_furthest([-1.0, 0.0, 1.0], 1.0)
+  expect furthest([1.0, 0.0, -1.0])?.at == 0
+}
+
+test "the furthest may be so by far less than a float of the mean would show" {
+  expect ends_with_furthest([1e308, 5e-324, -1e308], 1.0)
+  expect ends_with_furthest([-1e308, -5e-324, 1e308], 1.0)
+}
+
+test "its distance and the deviation needn't fit in a float" {
+  size = each(F64.max_value(), 5e-324)
+  expect ends_with_furthest([size, size, -size], 1.155)
+}
