@@ -6,6 +6,7 @@ pub module
 part analysis, arithmetic, functions, interval, line, propagation, repeats
 
 import ./freedom
+import ./grubbs
 import ./rounding
 import ./roundoff { Roundoff, Step }
 import ./sources { Pair, Source, Term }

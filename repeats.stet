@@ -26,3 +26,14 @@ pub fn repeats(name: Str, values: [F64]) -> Measurement fails Problem {
 
   of_source(source, roundoff.of_estimate(name, roundoff.most_in(values), summary.mean.remainder))
 }
+
+// The reading that some repeats give, and the stray that was left out of it, if there was one.
+pub data Screened { reading: Measurement, left_out: F64? }
+
+// Returns what `repeats` does, after leaving out the one that's furthest from the mean if it fails
+// Grubbs's test. The test is made once, and leaves out nothing if the others are all equal.
+pub fn screened_repeats(name: Str, values: [F64]) -> Screened fails Problem {
+  unscreened = repeats(name, values)  // This comes first, to refuse whatever plain repeats do.
+  at = grubbs.find_stray(values) else return Screened { reading: unscreened, left_out: none }
+  Screened { reading: repeats(name, values[..at] + values[at + 1..]), left_out: values[at] }
+}
