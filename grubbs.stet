@@ -7,6 +7,11 @@ import ./student
 pub fn find_stray(values: [F64]) -> Size? {
   require values.size >= 2
 
+  claim if result is some(at) { at < values.size and others_differ(values, at) }
+  claim if result is some(at) and values.all(value => value.is_finite()) {
+    statistics.is_at_an_end(values, values[at])
+  }
+
   suspect = try statistics.furthest(values)
 
   // Beside equal repeats, the least difference gives the largest G that there can be, and it may be
@@ -15,6 +20,13 @@ pub fn find_stray(values: [F64]) -> Size? {
   if others.all(value => value == others[0]) { return none }
 
   if suspect.deviations > limit(values.size) { suspect.at } else { none }
+}
+
+// Says whether two of the repeats differ, apart from the one at this position.
+pub spec fn others_differ(values: [F64], at: Int) -> Bool {
+  any i in 0..values.size {
+    any j in 0..values.size { i != at and j != at and values[i] != values[j] }
+  }
 }
 
 // Returns the largest G that's kept among so many repeats.

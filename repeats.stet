@@ -33,6 +33,26 @@ pub data Screened { reading: Measurement, left_out: F64? }
 // Returns what `repeats` does, after leaving out the one that's furthest from the mean if it fails
 // Grubbs's test. The test is made once, and leaves out nothing if the others are all equal.
 pub fn screened_repeats(name: Str, values: [F64]) -> Screened fails Problem {
+  claim (fails :too_few_repeats) == (values.size < 2)
+  claim (fails :not_finite) == (values.size >= 2 and values.any(value => not value.is_finite()))
+  claim if succeeds and result.left_out is none { identical(result.reading, repeats(name, values)) }
+  claim if succeeds and result.left_out is some(stray) {
+    any at in 0..values.size {
+      identical(values[at], stray)
+        and repeats(name, values[..at] + values[at + 1..]) succeeds
+        and identical(result.reading, repeats(name, values[..at] + values[at + 1..]))
+    }
+  }
+
+  // Screening never takes a repeat from between two others, or leaves a set with no scatter.
+  claim if succeeds and result.left_out is some(stray) { statistics.is_at_an_end(values, stray) }
+
+  claim if succeeds and result.left_out is some(stray) {
+    any at in 0..values.size { values[at] == stray and grubbs.others_differ(values, at) }
+  }
+
+  claim if succeeds and values.size == 2 { result.left_out is none }
+
   unscreened = repeats(name, values)  // This comes first, to refuse whatever plain repeats do.
   at = grubbs.find_stray(values) else return Screened { reading: unscreened, left_out: none }
   Screened { reading: repeats(name, values[..at] + values[at + 1..]), left_out: values[at] }

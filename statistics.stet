@@ -30,6 +30,11 @@ pub data Extreme { at: Size, deviations: F64 }
 pub fn furthest(values: [F64]) -> Extreme? {
   require values.size >= 2
 
+  claim if result is some(extreme) { extreme.at < values.size }
+  claim if result is some(extreme) and values.all(value => value.is_finite()) {
+    is_at_an_end(values, values[extreme.at])
+  }
+
   // Going by the bits tells -0 from 0, so that not even that choice depends on the order.
   lowest = try values.find_min_by(value => value.ordered_bits())
   highest = try values.find_max_by(value => value.ordered_bits())
@@ -43,6 +48,11 @@ pub fn furthest(values: [F64]) -> Extreme? {
 
   deviations = root(distance.mul(distance).mul_int(n - 1), comoment(values, values).mul_int(n))
   Extreme { at, deviations: deviations else panic("no number is √n deviations from the mean") }
+}
+
+// Says whether none of the numbers is above this one, or none is below it.
+pub spec fn is_at_an_end(values: [F64], end: F64) -> Bool {
+  (every value in values { value <= end }) or every value in values { value >= end }
 }
 
 // The ordinary least-squares line through some points.
