@@ -79,11 +79,51 @@ result's degrees of freedom, or the normal factor if they're unlimited. Its cove
 from 50 to 99.99. It prints with the result's own warnings, and **the flag for a curve looks only
 2.4 uncertainties out, however wide the interval.**
 
+## Leaving out a stray repeat
+
+```stet
+import lab/measured { repeats, screened_repeats }
+
+fn main() {
+  timings = [43.97, 43.91, 43.99, 43.95, 44.97]
+  Console.print("{repeats("t", timings)}")  // 44.16 ± 0.20
+
+  t = screened_repeats("t", timings)
+  if t.left_out is some(stray) { Console.print("Left out {stray}") }  // Left out 44.97
+  Console.print("{t.reading}")  // 43.955 ± 0.017
+  Console.print("{t.reading.interval()}")  // 43.955 ± 0.054 (95%, k = 3.18)
+
+  // It's the very reading that the kept four give, so it clashes with the "t" of all five.
+  Console.print("{t.reading.minus(repeats("t", timings[..4]))}")  // 0 ± 0
+}
+```
+
+**Screened repeats** go through Grubbs's test. The suspect is the repeat that's furthest from the
+mean, or in a tie, the highest. Its G is that distance over the sample standard deviation, where
+both the mean and the deviation are those of all n. It's left out if G is more than
+(n − 1) / √n × √(t² / (n − 2 + t²)), where t is Student's two-sided factor for n − 2 degrees of
+freedom at a coverage of 100 − 5/n percent, however large n is. Above, G is 1.785 and the limit is
+1.715. Plain repeats and lines are never screened.
+
+**These strays stay in:**
+- One whose G is within the limit, such as 44.17 in place of 44.97.
+- A second one, since the test is made once. Two in a small set can even hide each other, so that
+  both stay.
+- One whose fellow repeats are all equal, since that may be just a display's last digit flickering.
+  That holds however far out it is, so 5, 5, 5 and 500 are all kept, and so are any two repeats.
+
+**The test drops a good repeat from about one set in twenty,** which makes intervals somewhat too
+narrow. So say in your report what was left out.
+
+Screened repeats fail just as plain ones do, and keep their accuracy far from zero. 100,000 take
+under a fifth of a second.
+
 ## Calls
 
 | To | Use |
 |-|-|
 | Make a measurement | `reading(name, value, uncertainty, degrees_of_freedom = none)`, `readings(name, values, uncertainty)`, `repeats(name, values)`, `exact(value)` |
+| Leave out a stray repeat | `screened_repeats(name, values)`, which has `reading` and `left_out` |
 | Fit a line, and read it | `line(name, xs, ys)`, `l.scatter`, `l.slope()`, `l.y_at(x)`, `l.x_at(y)` |
 | Combine it with another, or with a plain number | `plus`, `minus`, `times`, `divided_by`, `pow`, `hypot`, `atan2` |
 | Apply a function | `negated`, `abs`, `sqrt`, `cbrt`, `exp`, `ln`, `log2`, `log10`, `sin`, `cos`, `tan`, `asin`, `acos`, `atan`, `sinh`, `cosh`, `tanh`, `asinh`, `acosh`, `atanh` |
@@ -181,6 +221,14 @@ The proofs cover operands that are a measurement, an `F64` or an `Int`, and call
 - Repeats have one source, with n − 1 degrees of freedom. A line's level and slope have n − 2, and
   its y at an x and its x at a y have both, as well as the sources of what was passed.
 
+**Screened repeats**
+- If `left_out` is none, the reading is the very one that `repeats` gives for all the numbers.
+  Otherwise it's the one that `repeats` gives without one of them, and `left_out` is that number.
+- What's left out is the highest repeat or the lowest, and those that remain aren't all equal. Two
+  repeats are both kept. Whether the right one is left out, and when, is only tested.
+- They fail with `:too_few_repeats` just if there are under two, and otherwise with `:not_finite`
+  just if one isn't finite.
+
 **Degrees of freedom and intervals**
 - A result's degrees of freedom are unlimited if no limited source contributes. If they're limited,
   they're finite, and never fewer than the fewest among the sources that contribute. The code
@@ -227,6 +275,10 @@ The proofs cover operands that are a measurement, an `F64` or an `Int`, and call
   warning of lost digits is compared with the same data near zero.
 - That the order of repeats or points changes nothing, that equal repeats are exact, and that
   100,000 take under a second.
+- Which screened repeat is left out, if any. That's compared with a plain model at many scales and
+  far from zero, and the limit with 50-digit arithmetic for counts from 3 to 2^48. Also that their
+  order changes nothing, that 100,000 take under a second, and that about one in twenty sets of
+  normally distributed repeats loses one.
 - The number of a result's degrees of freedom, which is compared with the plain formula, that a
   line's sources count as one, and that m plus m has exactly as many as m.
 - That k is right to a part in a million. It's compared with a table from 40-digit arithmetic, and
