@@ -195,27 +195,33 @@ comes if any guess is larger than the uncertainty. So it's an estimate:
 
 ## What's proved
 
-The proofs cover operands that are a measurement, an `F64` or an `Int`, and calls that return.
+The proofs cover operands that are a measurement, an `F64` or an `Int`. Most say what holds if a
+call gives an answer. **That it gives one, and that a worked-out uncertainty is the right size, is
+only tested,** except where a rule here says so. No proof rules out a panic.
 
 **Results**
-- A measurement minus itself never fails, and is exactly zero with no uncertainty.
-- A result with no uncertainty, such as that one, never has lost digits.
+- A measurement minus itself never fails, and is exactly zero with no uncertainty. Errors that
+  cancel in other ways, as in a / b × b − a, are only tested, and may leave a trace of rounding.
+- A result with no uncertainty never gets the warning of lost digits, even if rounding has moved it.
 - The value of each operation and function is what the same one gives for plain floats. That of a
   `mean` is that of the `sum`, divided by the count.
 - Values, uncertainties, sensitivities, covariances and linearity errors are finite, and no
-  uncertainty is negative. `reading` and `exact` accept just the numbers for which that holds, with
-  any degrees of freedom finite and at least 1, and keep them as they were given.
-- A correlation is from -1 to 1, and is none just if one of the results has no uncertainty.
+  uncertainty is negative. Every call checks for overflow, and gives no number if it finds any.
+- `reading` and `exact` fail just if a number isn't finite, the uncertainty is negative or the
+  degrees of freedom are under 1. Otherwise they keep the numbers as they were given.
+- A correlation is none just if one of the results has no uncertainty. Otherwise it's from -1 to 1,
+  since every call clamps it to that range.
 
 **Sources**
 - The result of every operation and function, and of `sum` and `mean`, has all the sources of its
   operands, and no others.
-- A breakdown lists each of a result's sources exactly once, and nothing else, from the largest
-  contribution to the smallest, with ties in order of name. Each share is from 0 to 1.
-  `sensitivity` knows just those sources, and agrees with the breakdown. The breakdown gives each
-  source's own degrees of freedom.
-- A reading holds the value, the uncertainty and the degrees of freedom that it was given, and every
-  result holds its operands' readings with those numbers unchanged.
+- A breakdown lists each of a result's sources exactly once, and nothing else. Each has its own
+  degrees of freedom, and a share from 0 to 1. `sensitivity` knows just those sources, and agrees
+  with the breakdown.
+- A breakdown runs from the largest listed uncertainty to the smallest, with ties in order of name.
+  That those are what the sources really contribute is only tested.
+- Every result holds its operands' readings, each with its value, uncertainty and degrees of freedom
+  unchanged.
 - If two measurements hold readings that have one name but differ in any of the three, every
   operation on the two fails. `correlation` and `covariance` report a name clash just then.
 - Repeats have one source, with n − 1 degrees of freedom. A line's level and slope have n − 2, and
@@ -230,11 +236,12 @@ The proofs cover operands that are a measurement, an `F64` or an `Int`, and call
   just if one isn't finite.
 
 **Degrees of freedom and intervals**
-- A result's degrees of freedom are unlimited if no limited source contributes. If they're limited,
-  they're finite, and never fewer than the fewest among the sources that contribute. The code
-  enforces that floor on every call, so this doesn't show that the formula is right.
+- A result's degrees of freedom are unlimited if no limited source contributes. That they're limited
+  when one does, short of an overflow, is only tested.
+- If they're limited, they're finite, and never fewer than the fewest among the sources that
+  contribute. Every call enforces that floor, so this doesn't show that the formula is right.
 - An interval has its result's value and warnings. Its half-width is its k times the uncertainty,
-  its ends are the value minus and plus that, and all three are finite.
+  and its ends are the value minus and plus that. Every call checks that all three are finite.
 
 **Refusals**
 - `sqrt`, `ln`, `log2`, `log10`, `asin`, `acos`, `acosh`, `atanh` and `pow` fail with
