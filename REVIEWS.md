@@ -45,3 +45,71 @@ Each of these follows a stated rule or a gap that's already named, but could hur
    with a sixth repeat of 44.98 (`44.30 ± 0.22`).
 9. **A reading with no uncertainty is refused where there's no slope.** The `abs` or `sqrt` of the
    repeats 0, 0 and 0 fails with `:no_slope`, though there's no error to carry.
+
+## 2027-01-06, a second review, of commit 745dc4c
+
+**Three bugs found.** A separate program that isn't committed added the package, and tried these:
+- Means of up to 100,000 differences of timestamps, and a line's sources entered again as readings.
+- Calculations of hundreds to thousands of steps, such as Newton's method, a Kalman filter, a
+  pendulum and rotations, against 60-digit arithmetic in the same 64 trials.
+- 18 functions at 2,000 points each, across the float range and beside poles and the edges of their
+  domains. Every value was within a gap between floats, and every uncertainty over 1e-300 was right.
+- 3,000 readings passed through two lines and the first again. Their uncertainties, degrees of
+  freedom, correlations and covariances were right to 12 digits.
+- A breakdown with 100,000 ties, a sum over 20,000 lines, and 100,000 repeats and points that span
+  540 decades. Each took under a second.
+
+### Bugs, worst first
+
+1. **A mean of differences can be many uncertainties off, with no warning of lost digits.** These
+   are 10,000 pulses, one a second. Each lasts 0.1 s, and both ends are timed to a microsecond.
+   ```stet
+   n = 10_000
+   starts = readings("start", List.filled_by(n, i => 1_800_000_000.0 + F64(i)), 1e-6)
+   ends = readings("end", List.filled_by(n, i => 1_800_000_000.1 + F64(i)), 1e-6)
+   width = mean(List.filled_by(n, i => ends[i].minus(starts[i])))
+   ```
+   - **Right:** the width is 0.1, so a value that's further from it than its uncertainty needs
+     `(digits lost to rounding)`, by rule 7 of NOTES.md. README.md allows a miss of "little more than
+     its uncertainty", or more from functions' roundings, and no function is used here.
+   - **Got:** `0.099999905 ± 0.000000014` with no warning, which is 6.7 uncertainties off. With
+     100,000 pulses it's 21. All of 20 other pairs of names missed it, with each time read from
+     decimal text. With 1 µs of jitter in the times, 100,000 pulses were 4.9 off. The same value
+     does get the warning as `mean(ends).minus(mean(starts))`.
+
+2. **A long calculation can lose the flag for a curve.**
+   ```stet
+   step = reading("tilt", 0.0001, 0.0001).cos()
+   (c, s) = (F64(0.1).cos(), F64(0.1).sin())
+   var x = step.plus(6_371_000), y = exact(0.0)
+   for _ in 0..1000 { (x, y) = (x.times(c).minus(y.times(s)), x.times(s).plus(y.times(c))) }
+   for _ in 0..10_000 { x = x.plus(step) }
+   ```
+   - **Right:** x is `(too curved to trust)`. In 60-digit arithmetic its linearity error is
+     0.000082, which is 0.82 of its uncertainty, and rule 5 flags more than 0.2 "however long the
+     calculation". README.md's limits don't cover it: there's one source, no larger error cancels,
+     and one uncertainty of the tilt moves each of the 10,000 sums by about ten gaps between floats.
+   - **Got:** `5503834.39762 ± 0.00010` with neither warning, and a `linearity_error()` of 0. It's
+     flagged with 0, 100 or 300 turns, or with `x.plus(step.times(10_000))` for the last loop.
+
+3. **A line's source that's entered as a reading can give too narrow an interval.**
+   ```stet
+   dye = line("dye", [0.0, 2.0, 4.0, 6.0, 8.0], [0.012, 0.205, 0.398, 0.611, 0.794])
+   level = reading("dye level", 0.404, dye.y_at(4).uncertainty, 3)
+   y = level.plus(dye.slope().times(3))
+   ```
+   - **Right:** y has 3 degrees of freedom and the interval `0.700 ± 0.015 (95%, k = 3.18)`, as
+     `dye.y_at(7)` does. By NOTES.md, a reading with the name and all the numbers of a line's source
+     "is that source", and by README.md a line's two count as one. The package agrees that they're
+     the same sources: `y.minus(dye.y_at(7))` prints `0 ± 0`, and the two breakdowns are equal.
+   - **Got:** 5.98 degrees of freedom, and `0.700 ± 0.012 (95%, k = 2.45)`. It's the same if the
+     slope is entered too, as it would be by someone who restores a saved calibration.
+
+### For the owner to decide
+These follow stated rules, and are in addition to the nine above.
+
+10. **A decay can fail on its way to 0.** Halving 1000 ± 3 again and again fails with
+    `:out_of_range` at step 1,023, while 1000 ± 2 goes on to `0 ± 0`.
+11. **Taking the mean from each of many readings is quadratic.** The sum of the squared residuals
+    took 0.07 s for 1,000 readings, and 4.3 s and about 1 GB for 8,000. At that rate, the 100,000
+    that README.md mentions for `sum` would need 160 GB. Should README.md warn of it?
