@@ -53,6 +53,26 @@ test "nothing is left out if the rest are all equal" {
   expect screened_repeats("x", [500.0, 0.0, -0.0, 0.0]).left_out is none
 }
 
+test "nor is a net weight, if the rest differ only by rounding" {
+  weights = [65.1 - 60.1, 57.1 - 52.1, 55.3 - 50.3, 55.21 - 50.2]
+  order = [each(0..4), each(0..4), each(0..4), each(0..4)]
+  if Set.of(order).size < 4 { return }
+
+  expect gives(screened_repeats("w", order.map(i => weights[i])), none, "5.0025 ± 0.0025")
+  expect gives(screened_repeats("w", order.map(i => -weights[i])), none, "-5.0025 ± 0.0025")
+}
+
+test "the rest count as all equal up to 1e-11 of their size, and no further" {
+  expect gives(screened_repeats("x", [5.0, 5.0, 5.00000000004, 5.01]), none, "5.0025 ± 0.0025")
+
+  x = screened_repeats("x", [5.0, 5.0, 5.00000000006, 5.01])
+  expect gives(x, 5.01, "5.000000000020 ± 0.000000000020")
+}
+
+test "a huge stray doesn't make the rest count as all equal" {
+  expect gives(screened_repeats("t", good + [9.9e37]), 9.9e37, "43.955 ± 0.017")
+}
+
 test "the limit keeps rising beyond the coverage that an interval may have" {
   others = List.filled(500, 9.0) + List.filled(500, 11.0)
   expect gives(screened_repeats("x", others + [14.0]), none, "10.004 ± 0.032")
