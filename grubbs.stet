@@ -7,9 +7,9 @@ import ./student
 pub fn find_stray(values: [F64]) -> Size? {
   require values.size >= 2
 
-  claim if result is some(at) { at < values.size and others_differ(values, at) }
+  claim if result is some(at) { at < values.size }
   claim if result is some(at) and values.all(value => value.is_finite()) {
-    statistics.is_at_an_end(values, values[at])
+    statistics.is_at_an_end(values, values[at]) and has_scatter(values[..at] + values[at + 1..])
   }
 
   suspect = try statistics.furthest(values)
@@ -22,10 +22,15 @@ pub fn find_stray(values: [F64]) -> Size? {
   if suspect.deviations > limit(values.size) { suspect.at } else { none }
 }
 
-// Says whether two of the repeats differ, apart from the one at this position.
-pub spec fn others_differ(values: [F64], at: Int) -> Bool {
-  any i in 0..values.size {
-    any j in 0..values.size { i != at and j != at and values[i] != values[j] }
+// Says whether the repeats are too far apart to count as all equal, which is when the highest minus
+// the lowest is more than 1e-11 of the largest of their absolute values.
+pub spec fn has_scatter(values: [F64]) -> Bool {
+  any low in values {
+    any high in values {
+      low < high
+        and (high - low) / max(low.abs(), high.abs()) > 1e-11
+        and every value in values { low <= value <= high }
+    }
   }
 }
 

@@ -44,11 +44,12 @@ pub fn screened_repeats(name: Str, values: [F64]) -> Screened fails Problem {
     }
   }
 
-  // Screening never takes a repeat from between two others, or leaves a set with no scatter.
+  // Screening never takes a repeat from between two others, or leaves a set that counts as all
+  // equal.
   claim if succeeds and result.left_out is some(stray) { statistics.is_at_an_end(values, stray) }
 
   claim if succeeds and result.left_out is some(stray) {
-    any at in 0..values.size { values[at] == stray and grubbs.others_differ(values, at) }
+    any at in 0..values.size { values[at] == stray and grubbs.has_scatter(values[..at] + values[at + 1..]) }
   }
 
   claim if succeeds and values.size == 2 { result.left_out is none }

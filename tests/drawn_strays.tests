@@ -3,8 +3,8 @@ import measured { reading, repeats, screened_repeats }
 import random
 
 // Follows the test's definition in plain floats. It takes t from an interval, which has the
-// coverage for up to 500 repeats.
-fn model_stray(values: [F64]) -> F64? {
+// coverage for up to 500 repeats. The values are measured from `origin`, to keep their digits.
+fn model_stray(values: [F64], origin: F64) -> F64? {
   n = F64(values.size)
   total = values.sum()
 
@@ -12,7 +12,8 @@ fn model_stray(values: [F64]) -> F64? {
   suspect = try values.max_by(value => ((n * value - total).abs(), value))
   var rest = copy values
   _ = rest.remove(try rest.find(suspect))
-  if rest.all(value => value == rest[0]) { return none }
+  largest = try rest.map(value => (origin + value).abs()).max()
+  if rest.all(a => rest.all(b => (a - b) * 1e11 <= largest)) { return none }
 
   deviation = (values.sum(value => (value - total / n).powi(2)) / (n - 1.0)).sqrt()
   t = reading("t", 0.0, 1.0, n - 2.0).interval(100.0 - 5.0 / n).k
@@ -28,9 +29,16 @@ test "screening agrees with a plain model, at any scale and far from zero" {
       (width * rng.normal() * if rng.below(10) == 0 { 5.0 } else { 1.0 }).round()
     })
 
-    stray = model_stray(counts)
-    if stray is not none { dropped += 1 }
-    for (offset, power) in [(0.0, 0), (0.0, 1000), (0.0, -1074), (1.8e9, -10), (-4e15, 0)] {
+    if model_stray(counts, 0.0) is not none { dropped += 1 }
+    for (offset, power) in [
+      (0.0, 0),
+      (0.0, 1000),
+      (0.0, -1074),
+      (1.8e9, -5),
+      (1.8e9, -10),
+      (-4e15, 0),
+    ] {
+      stray = model_stray(counts, offset.ldexp(-power))
       x = screened_repeats("x", counts.map(count => offset + count.ldexp(power)))
       expect x.left_out == stray.map(count => offset + count.ldexp(power))
     }
@@ -38,6 +46,28 @@ test "screening agrees with a plain model, at any scale and far from zero" {
 
   // Both answers have to be common for that to show much.
   expect 250 <= dropped <= 750
+}
+
+test "a last digit that flickers is never a stray, whatever was taken off to get it" {
+  var rng = random.new(1)
+  for _ in 0..3000 {
+    (net, exponent) = (rng.between(1, 2000) * (2 * rng.below(2) - 1), rng.between(-12, 3))
+    weights = List.filled_by(rng.between(3, 8), i => {
+      tare = rng.between(0, 10_000)
+      gross = tare + net + if i == 0 { 1 } else { 0 }
+      F64.from_decimal(gross, exponent) - F64.from_decimal(tare, exponent)
+    })
+
+    expect screened_repeats("w", weights).left_out is none
+  }
+}
+
+test "repeats that are just 1e-11 apart count as all equal, at any scale" {
+  unit = F64(each(1, -1)).ldexp(each(-1074, 0, 980))
+  for (top, is_kept) in [(1e11, true), (1e11 - 1.0, false)] {
+    x = screened_repeats("x", [top, top - 1.0, top, 3e11].map(count => count * unit))
+    expect (x.left_out is none) == is_kept
+  }
 }
 
 test "any finite repeats give what the kept ones do, in any order" (values: List<F64>, seed: u64) {
