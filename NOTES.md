@@ -1,8 +1,7 @@
 # Notes
 
 ## Open questions
-- Which screened repeat is the suspect if the highest and the lowest are equally far from the mean?
-  The ticket doesn't say, and rule 13 rules out going by their order. For now it's the highest.
+None.
 
 ## Rules that must always hold
 1. A measurement minus itself is exactly zero, with no uncertainty, and prints with no warning.
@@ -29,6 +28,7 @@
 14. Screening leaves out at most one repeat, and always gives its value. Plain repeats and lines are
     never screened.
 15. A screened reading is the very one that the kept numbers give as plain repeats with that name.
+16. Screening never leaves out a repeat if those that would remain count as all equal.
 
 ## Other rules
 - A source whose error cancels stays in the breakdown, with a share of 0. Ties are in order of name.

@@ -109,8 +109,17 @@ freedom at a coverage of 100 − 5/n percent, however large n is. Above, G is 1.
 - One whose G is within the limit, such as 44.17 in place of 44.97.
 - A second one, since the test is made once. Two in a small set can even hide each other, so that
   both stay.
-- One whose fellow repeats are all equal, since that may be just a display's last digit flickering.
-  That holds however far out it is, so 5, 5, 5 and 500 are all kept, and so are any two repeats.
+- One whose fellow repeats count as all equal, since that may be just a display's last digit
+  flickering. That holds however far out it is, so 5, 5, 5 and 500 are all kept, and so are any two
+  repeats.
+
+**Repeats count as all equal** if their highest minus their lowest is at most 1e-11 of the largest
+of their absolute values. That allows for rounding, as in the net weights 65.1 − 60.1 and
+57.1 − 52.1. Only screening uses this rule, and it can be wrong both ways:
+- Real scatter beyond the eleventh digit counts as none. So a stray stays in among timestamps near
+  1800000000 that are within 0.018 of each other. Take off what they have in common first.
+- Rounding can count as scatter if the repeats came from numbers some 20,000 times their size or
+  more, as with a very heavy tare. A good repeat may then be left out, so round them first.
 
 **The test drops a good repeat from about one set in twenty,** which makes intervals somewhat too
 narrow. So say in your report what was left out.
@@ -230,8 +239,8 @@ only tested,** except where a rule here says so. No proof rules out a panic.
 **Screened repeats**
 - If `left_out` is none, the reading is the very one that `repeats` gives for all the numbers.
   Otherwise it's the one that `repeats` gives without one of them, and `left_out` is that number.
-- What's left out is the highest repeat or the lowest, and those that remain aren't all equal. Two
-  repeats are both kept. Whether the right one is left out, and when, is only tested.
+- What's left out is the highest repeat or the lowest, and those that remain don't count as all
+  equal. Two repeats are both kept. Whether the right one is left out, and when, is only tested.
 - They fail with `:too_few_repeats` just if there are under two, and otherwise with `:not_finite`
   just if one isn't finite.
 

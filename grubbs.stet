@@ -16,10 +16,18 @@ pub fn find_stray(values: [F64]) -> Size? {
 
   // Beside equal repeats, the least difference gives the largest G that there can be, and it may be
   // just a display's last digit flickering. This also keeps both of two repeats.
-  others = values[..suspect.at] + values[suspect.at + 1..]
-  if others.all(value => value == others[0]) { return none }
+  if count_as_equal(values[..suspect.at] + values[suspect.at + 1..]) { return none }
 
   if suspect.deviations > limit(values.size) { suspect.at } else { none }
+}
+
+// Repeats that were worked out, such as net weights, may differ by nothing but their rounding.
+fn count_as_equal(values: [F64]) -> Bool {
+  claim if not result and values.all(value => value.is_finite()) { has_scatter(values) }
+
+  low = values.min() else return true
+  high = values.max() else return true
+  low == high or (high - low) / max(low.abs(), high.abs()) <= 1e-11
 }
 
 // Says whether the repeats are too far apart to count as all equal, which is when the highest minus

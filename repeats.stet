@@ -31,7 +31,7 @@ pub fn repeats(name: Str, values: [F64]) -> Measurement fails Problem {
 pub data Screened { reading: Measurement, left_out: F64? }
 
 // Returns what `repeats` does, after leaving out the one that's furthest from the mean if it fails
-// Grubbs's test. The test is made once, and leaves out nothing if the others are all equal.
+// Grubbs's test. The test is made once, and leaves out nothing if the others count as all equal.
 pub fn screened_repeats(name: Str, values: [F64]) -> Screened fails Problem {
   claim (fails :too_few_repeats) == (values.size < 2)
   claim (fails :not_finite) == (values.size >= 2 and values.any(value => not value.is_finite()))
@@ -49,7 +49,9 @@ pub fn screened_repeats(name: Str, values: [F64]) -> Screened fails Problem {
   claim if succeeds and result.left_out is some(stray) { statistics.is_at_an_end(values, stray) }
 
   claim if succeeds and result.left_out is some(stray) {
-    any at in 0..values.size { values[at] == stray and grubbs.has_scatter(values[..at] + values[at + 1..]) }
+    any at in 0..values.size {
+      values[at] == stray and grubbs.has_scatter(values[..at] + values[at + 1..])
+    }
   }
 
   claim if succeeds and values.size == 2 { result.left_out is none }
