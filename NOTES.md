@@ -7,7 +7,7 @@ None.
 1. A measurement minus itself is exactly zero, with no uncertainty, and prints with no warning.
 2. Each source appears once in a result's breakdown, however often it was used, and none is lost.
 3. A result's sensitivity to a source is the slope of the whole formula, so shared errors add up or
-   cancel as they really do.
+   cancel as they really do. What's left of one that all but cancels is 0, by README.md's rule.
 4. A printed value is rounded to the same decimal place as its uncertainty.
 5. A formula is too curved if it typically strays from its linear approximation by more than a fifth
    of its uncertainty, and is then flagged, however long the calculation. An estimate is good enough

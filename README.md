@@ -152,6 +152,17 @@ An operation takes a few microseconds, plus time in proportion to its operands' 
 a long list with `sum`, which takes about a quarter of a second for 100,000 readings. A measurement
 takes about 2.3 KB, plus 16 bytes for each source.
 
+## Errors that cancel
+
+Rounding can leave a trace of an error that should cancel. So if a source acts through both operands
+of a step, and **what's left is under 1e-15 of the larger of the two effects, its sensitivity is 0.**
+With k = 6.53 ± 0.01, (4.81 k) / (7.35 k) has no uncertainty, no warning and no correlation, and k's
+share is 0. A larger remainder stays, as in 1.000000000001 k − k. The rule can be wrong both ways:
+- A real remainder that small is lost. With x = 30000000 ± 1, the hypot of x and 1, minus x, has no
+  uncertainty, and so no warning of the digits that it has lost.
+- A trace stays if it has grown past that size, as it can over many steps, or if the error cancels
+  in stages, as in 1.001 k − k − 0.001 k.
+
 ## Formulas that curve too sharply
 
 The uncertainty comes from a formula's slopes, which can mislead if it bends within the range of
@@ -195,8 +206,8 @@ comes if any guess is larger than the uncertainty. So it's an estimate:
 - It can't see how a number was worked out before it was passed in. Two plain numbers that are the
   same float count as one number, so one minus the other has no rounding.
 - It can warn of a value that's right, such as a reading of exactly 1e15 ± 0.01, or the `acos` of
-  exactly 1 plus 0 ± 1e-9. It often does when a formula's uncertainty cancels to nothing but
-  rounding, as in sin² + cos².
+  exactly 1 plus 0 ± 1e-9. It often does when a formula's uncertainty is only the trace of an error
+  that should have canceled.
 - The warning never goes once rounding may have overflowed, or passed a pole of `divided_by`, `pow`
   or `tan`, or may be all that separates a line's xs.
 - For repeats and lines it takes the worst case, in which every number is off by as much as the
@@ -210,7 +221,7 @@ only tested,** except where a rule here says so. No proof rules out a panic.
 
 **Results**
 - A measurement minus itself never fails, and is exactly zero with no uncertainty. Errors that
-  cancel in other ways, as in a / b × b − a, are only tested, and may leave a trace of rounding.
+  cancel in other ways, as in a / b × b − a, are only tested.
 - A result with no uncertainty never gets the warning of lost digits, even if rounding has moved it.
 - The value of each operation and function is what the same one gives for plain floats. That of a
   `mean` is that of the `sum`, divided by the count.
@@ -276,6 +287,8 @@ only tested,** except where a rule here says so. No proof rules out a panic.
   a `sum`. They're compared with finite differences, with textbook derivatives on both
   sides of zero, with a plain model on generated formulas, with logarithms across the range of
   floats, and with example H.2 of the Guide to the Expression of Uncertainty in Measurement.
+- That an error that cancels leaves no trace, in drawn formulas for each operation, and that a real
+  remainder stays.
 - That a call succeeds when it has an answer, when it fails with `:no_slope` or
   `:out_of_range`, and that `atan2` refuses the origin.
 - That no call panics, which is tried with readings at the ends of the float range.

@@ -61,7 +61,7 @@ fn propagate(
   pairs = pair_sources(left, right)
   terms = pairs.map(pair => Term {
     source: pair.source,
-    sensitivity: left_slope.carry(pair.left) + right_slope.carry(pair.right),
+    sensitivity: net_sensitivity(left_slope.carry(pair.left), right_slope.carry(pair.right)),
   })
 
   uncertainty = sources.combined_uncertainty(terms) else fail :out_of_range
@@ -70,6 +70,13 @@ fn propagate(
   }
 
   Measurement { value, uncertainty, terms, trials: trials.unmoved, roundoff: roundoff.zero }
+}
+
+// Adds up what a source does through each operand. If the two cancel to within a few roundings,
+// what's left is taken for a trace of those. The six in (k a) / (k b) leave at most 6.7e-16.
+fn net_sensitivity(by_left: F64, by_right: F64) -> F64 {
+  net = by_left + by_right
+  if net.abs() < 1e-15 * max(by_left.abs(), by_right.abs()) { 0.0 } else { net }
 }
 
 // Applies `f` in each of the operands' trials, and compares that with what `combined` predicts.
