@@ -74,6 +74,25 @@ test "a reading with the name and numbers of a line's source is that source" {
   expect each(y.plus(entered), entered.plus(y)).degrees_of_freedom() == 3.0
 }
 
+test "a calibration that's entered again as readings gives the line's interval" {
+  level = reading("dye level", 0.404, 0.0032659863237108964, 3)
+  slope = reading("dye slope", 0.0985, 0.0011547005383792488, 3)
+  y = each(dye().y_at(7), level.plus(slope.times(3)), level.plus(dye().slope().times(3)))
+  expect y.degrees_of_freedom() == 3.0 and "{y.interval()}" == "0.700 ± 0.015 (95%, k = 3.18)"
+}
+
+test "a level and a slope count as one just if their names and degrees of freedom match" {
+  (name, own, expected, interval) = each(
+    ("dye slope", 3.0, 3.0, "0.700 ± 0.016 (95%, k = 3.18)"),
+    ("ink slope", 3.0, 5.9551, "0.700 ± 0.012 (95%, k = 2.45)"),
+    ("dye slope", 4.0, 6.9776, "0.700 ± 0.012 (95%, k = 2.37)"),
+  )
+
+  y = reading("dye level", 0.404, 0.0033, 3).plus(reading(name, 0.0985, 0.0012, own).times(3))
+  expect y.degrees_of_freedom() is some(count) and count.is_near(expected, 5e-5)
+  expect "{y.interval()}" == interval
+}
+
 test "the line's errors cancel on the way there and back" {
   x = reading("x", 11.0, 0.1)
   back = dye().x_at(dye().y_at(x))
