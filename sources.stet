@@ -24,6 +24,13 @@ pub spec fn Source.is_same_as(self, other: Source) -> Bool {
     and @degrees_of_freedom == other.degrees_of_freedom
 }
 
+// So nothing that's worked out from a source can depend on how it was made.
+pub proof fn a_source_is_just_its_name_and_numbers(a: Source, b: Source) {
+  require a.is_same_as(b)
+
+  claim a == b
+}
+
 fn Source.numbers(self) -> (F64, F64, F64?) { (@value, @uncertainty, @degrees_of_freedom) }
 
 // How far a result moves for each unit that one source moves.

@@ -1,4 +1,4 @@
-import measured { Measurement, exact, reading, sum }
+import measured { Measurement, exact, line, reading, sum }
 import ./helpers { is_close }
 
 test "a reading's degrees of freedom are any finite number from 1 up" {
@@ -100,4 +100,38 @@ test "rounding never leaves fewer than the fewest" {
   (own, faint) = (F64(each(1..=60)), each(1e-7, 1e-8, 1.3e-8, 1e-9))
   total = reading("a", 0.0, 0.7, own).plus(reading("b", 0.0, faint, own))
   expect total.degrees_of_freedom() is some(count) and own <= count <= own * (1.0 + 1e-12)
+}
+
+// Some of these end as a line's sources do, and some sort between the two of another.
+const stems: List<Text> = ["", "dye", "dye level", "dye m", "dye slope", "ink"]
+
+test "a line's sources give the same degrees of freedom, whichever are entered as readings" (
+  weights: [i8; 3],
+) {
+  stem = each(stems)
+  fitted = line(stem, [-1.0, 0.0, 1.0, 0.0], [1.0, 3.0, 4.0, 2.0])
+  (level, slope) = (fitted.y_at(0), fitted.slope())
+  [a, b, c] = weights
+  rest = reading("rest", 0.0, 0.3, 2).times(F64(c))
+  expected = sum([level.times(F64(a)), slope.times(F64(b)), rest]).degrees_of_freedom()
+
+  for first in [level, reading("{stem} level", level.value, level.uncertainty, 2)] {
+    for second in [slope, reading("{stem} slope", slope.value, slope.uncertainty, 2)] {
+      expect sum([first.times(F64(a)), second.times(F64(b)), rest]).degrees_of_freedom() == expected
+    }
+  }
+}
+
+test "two readings count as one just if they're one name's level and slope, with the same limit" {
+  names = stems.flat_map(stem => ["", " level", " slope", "slope", " Slope"].map(end => stem + end))
+  other = each(3.0, 6.0)
+  for a in names {
+    for b in names.filter(name => name != a) {
+      is_pair = stems.any(stem => min(a, b) == "{stem} level" and max(a, b) == "{stem} slope")
+      expected = if other == 6.0 { 8.0 } else if is_pair { 3.0 } else { 6.0 }
+      first = reading(a, 0.0, 1.0, 3)
+      expect first.plus(reading(b, 0.0, 1.0, other)).degrees_of_freedom() == expected
+      expect first.plus(reading(b, 0.0, 1.0)).degrees_of_freedom() == 12.0
+    }
+  }
 }
