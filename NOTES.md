@@ -29,6 +29,8 @@ None.
     never screened.
 15. A screened reading is the very one that the kept numbers give as plain repeats with that name.
 16. Screening never leaves out a repeat if those that would remain count as all equal.
+17. A result's degrees of freedom depend only on its sources' names and numbers and its
+    sensitivities to them, and never on how those sources were made.
 
 ## Other rules
 - A source whose error cancels stays in the breakdown, with a share of 0. Ties are in order of name.
@@ -49,8 +51,8 @@ None.
 - A line fails with `:out_of_range` if its slope or the slope's uncertainty is under 2.2e-308
   without being 0, since a float would lose its digits.
 - Rule 8 covers repeats and a line's two sources. A reading with the name and all the numbers of one
-  of those is that source. One that's only named like a line's source counts by itself. Two lines
-  with one name share their sources if those numbers agree, even if one's xs are shifted.
+  of those is that source. Two lines with one name share their sources if those numbers agree, even
+  if one's xs are shifted.
 - For degrees of freedom, a source contributes unless its sensitivity or its uncertainty is 0, even
   if their product is too small for a float.
 - Degrees of freedom or a coverage that's NaN or infinite fails with `:not_finite`.

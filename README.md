@@ -71,8 +71,15 @@ their accuracy. 100,000 of either take about a tenth of a second or less.
 
 **Degrees of freedom** say how well an uncertainty is itself known. A reading may be given any
 finite number from 1 up, and otherwise they're unlimited, which is reported as `none`. A result has
-u⁴ / Σ (uᵢ⁴ / νᵢ), where a line's two sources count as one. They're unlimited if no limited source
-contributes, or if that overflows.
+u⁴ / Σ (uᵢ⁴ / νᵢ). They're unlimited if no limited source contributes, or if that overflows.
+
+In that sum, **"NAME level" and "NAME slope" count as one** just if they have the same NAME and the
+same limited degrees of freedom, however they were made. So you can restore a calibration by
+entering those two as readings. The rule can be wrong both ways:
+- Independent readings that happen to match it get too few degrees of freedom, and too wide an
+  interval.
+- A line's two that are entered under other names, or with different degrees of freedom, count as
+  two, and the interval can be too narrow.
 
 **An interval** reaches k uncertainties to each side, where k is Student's two-sided t at the
 result's degrees of freedom, or the normal factor if they're unlimited. Its coverage is a percentage
@@ -244,6 +251,7 @@ only tested,** except where a rule here says so. No proof rules out a panic.
   unchanged.
 - If two measurements hold readings that have one name but differ in any of the three, every
   operation on the two fails. `correlation` and `covariance` report a name clash just then.
+- A source holds nothing but its name and those three numbers, so it can't show how it was made.
 - Repeats have one source, with n − 1 degrees of freedom. A line's level and slope have n − 2, and
   its y at an x and its x at a y have both, as well as the sources of what was passed.
 
@@ -308,8 +316,8 @@ only tested,** except where a rule here says so. No proof rules out a panic.
   far from zero, and the limit with 50-digit arithmetic for counts from 3 to 2^48. Also that their
   order changes nothing, that 100,000 take under a second, and that about one in twenty sets of
   normally distributed repeats loses one.
-- The number of a result's degrees of freedom, which is compared with the plain formula, that a
-  line's sources count as one, and that m plus m has exactly as many as m.
+- The number of a result's degrees of freedom, which is compared with the plain formula, which
+  sources count as one, and that m plus m has exactly as many as m.
 - That k is right to a part in a million. It's compared with a table from 40-digit arithmetic, and
   with the closed forms for 1, 2 and unlimited degrees of freedom.
 - How `readings` names a series, and when two printed numbers share an exponent.

@@ -45,9 +45,9 @@ pub fn Measurement.breakdown(self) -> List<Contribution> {
   contributions.sorted_by(contribution => -contribution.uncertainty)
 }
 
-// Returns how well the uncertainty itself is known, as u⁴ / Σ (uᵢ⁴ / νᵢ) over the sources. A
-// line's two count as one, since they come from one scatter. It's
-// none if the degrees of freedom are unlimited.
+// Returns how well the uncertainty itself is known, as u⁴ / Σ (uᵢ⁴ / νᵢ) over the sources.
+// "NAME level" and "NAME slope" count as one if they have the same limited degrees of freedom,
+// since a line's two come from one scatter. It's none if the degrees of freedom are unlimited.
 pub fn Measurement.degrees_of_freedom(self) -> F64? {
   claim if result is some(count) { count.is_finite() and count >= 1.0 }
 

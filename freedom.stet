@@ -53,18 +53,19 @@ fn fewest_contributing(terms: [Term]) -> F64? {
 
 type Part { variance: F64, degrees_of_freedom: F64? }
 
-// Returns the contributing sources' variances, in a unit that puts the largest near 1. A line's two
-// sources make one part, and have the same degrees of freedom.
+// Returns the contributing sources' variances, in a unit that puts the largest near 1. "NAME level"
+// and "NAME slope" make one part if they have the same limited degrees of freedom.
 fn variances(terms: [Term]) -> List<Part> {
   contributing = terms.filter(contributes)
   largest = contributing.map(term => split_shift(term).1).max() else return []
 
-  var parts = List<Part>(), lines = Map<Text, Part>()
+  var parts = List<Part>(), lines = Map<(Text, u64), Part>()
   for term in contributing {
     (fraction, exponent) = split_shift(term)
     variance = fraction.ldexp(exponent - largest).powi(2)
     degrees_of_freedom = term.source.degrees_of_freedom
-    if term.source.line is some(line) {
+    if line_name(term.source.name) is some(name) and degrees_of_freedom is some(own) {
+      line: (Text, u64) = (name, own.bits())
       lines.get_or_insert(line, Part { variance: 0.0, degrees_of_freedom }).variance += variance
     } else {
       parts.push(Part { variance, degrees_of_freedom })
@@ -72,6 +73,10 @@ fn variances(terms: [Term]) -> List<Part> {
   }
 
   parts + lines.values()
+}
+
+fn line_name(source_name: Str) -> Str? {
+  source_name.strip_suffix(" level") else source_name.strip_suffix(" slope")
 }
 
 // Returns a term's shift as a fraction and a power of two. That keeps its digits however small it

@@ -47,7 +47,6 @@ pub fn line(name: Str, xs: [F64], ys: [F64]) -> Line fails Problem {
     value: fit.slope,
     uncertainty: fit.slope_uncertainty,
     degrees_of_freedom,
-    line: Frozen.of(name),
   }
 
   level = Source {
@@ -55,7 +54,6 @@ pub fn line(name: Str, xs: [F64], ys: [F64]) -> Line fails Problem {
     value: fit.level.value,
     uncertainty: fit.level_uncertainty,
     degrees_of_freedom,
-    line: Frozen.of(name),
   }
 
   (x_error, y_error) = (roundoff.most_in(xs), roundoff.most_in(ys))

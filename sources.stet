@@ -6,8 +6,6 @@ pub data Source {
   value: F64,
   uncertainty: F64,
   degrees_of_freedom: F64?,  // This is none if they're unlimited.
-  // The name of the line whose scatter gave this its uncertainty. It's no part of the identity.
-  line: Frozen<Text>? = none,
 }
   where value.is_finite(),
     uncertainty.is_finite(),
@@ -184,9 +182,7 @@ pub fn pair_up(left: [Term], right: [Term]) -> List<Pair> {
       second = right[j].source
       if first.numbers() != second.numbers() { fail NameClash { name: first.name } }
 
-      // A line's source stays the line's when it meets a copy that was entered as a reading.
-      source = if second.line is none { first } else { second }
-      pairs.push(Pair { source, left: left[i].sensitivity, right: right[j].sensitivity })
+      pairs.push(Pair { source: first, left: left[i].sensitivity, right: right[j].sensitivity })
       i += 1
       j += 1
     }

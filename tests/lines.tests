@@ -61,10 +61,10 @@ test "two lines count as two, even with the same scatter" {
   expect dye().y_at(7).plus(twin.y_at(7)).degrees_of_freedom() == 6.0
 }
 
-test "so do two readings that are only named like a line's sources" {
+test "two readings that are only named like a line's sources count as one" {
   level = reading("dye level", 1.0, dye().slope().uncertainty, 3)
   slope = each(reading("dye slope", 1.0, level.uncertainty, 3), dye().slope())
-  expect level.plus(slope).degrees_of_freedom() == 6.0
+  expect level.plus(slope).degrees_of_freedom() == 3.0
 }
 
 test "a reading with the name and numbers of a line's source is that source" {
