@@ -123,5 +123,10 @@ pub fn Measurement.is_too_curved(self, tolerance: F64 = 0.2) -> Bool {
 pub fn Measurement.has_lost_digits(self) -> Bool {
   claim if @uncertainty == 0.0 { not result }
 
-  @uncertainty > 0.0 and @roundoff.any(guess => guess.abs() > @uncertainty)
+  of_sources = @terms.sum(term => {
+    source: Source = term.source
+    term.sensitivity.abs() * roundoff.most_in([source.value])
+  })
+
+  @uncertainty > 0.0 and roundoff.may_exceed(@roundoff, of_sources, @uncertainty)
 }

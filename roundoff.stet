@@ -46,6 +46,13 @@ pub fn most_in(values: [F64]) -> F64 {
   if largest == 0.0 { 0.0 } else { half_unit(largest) }
 }
 
+// Says whether rounding may be more than the limit, given the most that the rounding of the
+// sources' values can add up to.
+pub fn may_exceed(roundoff: Roundoff, of_sources: F64, limit: F64) -> Bool {
+  known = roundoff[count - 1]
+  roundoff.any(guess => guess.abs() > limit) or known.abs() + of_sources > limit
+}
+
 // Returns the rounding that a step adds, when it takes `a` and `b` to this value.
 pub fn of_step(step: Step, a: F64, b: F64, value: F64) -> Roundoff {
   if value == 0.0 and not step.may_underflow(a, b) { return zero }
