@@ -157,7 +157,7 @@ Angles are in radians. A call that has no answer fails with a `Problem`, such as
 
 An operation takes a few microseconds, plus time in proportion to its operands' sources. So add up
 a long list with `sum`, which takes about a quarter of a second for 100,000 readings. A measurement
-takes about 2.3 KB, plus 16 bytes for each source.
+takes about 2.6 KB, plus 16 bytes for each source.
 
 ## Errors that cancel
 
@@ -203,18 +203,27 @@ Ordinary readings get none, even after thousands of steps.
 Each measurement carries 32 guesses at its rounding. In them, a number that's passed in is off by up
 to half the gap between floats, unless it's 0 or an `Int` up to 2^53. Arithmetic is off by what it
 really lost and up to half a gap more, and any other function by up to a whole gap. The warning
-comes if any guess is larger than the uncertainty. So it's an estimate:
+comes if any guess is larger than the uncertainty.
+
+Many roundings average out in those guesses, but real ones may be in step with a formula's signs, as
+in the mean width of 10,000 pulses that are timed near 1800000000. So the warning also comes if the
+worst case is larger than the uncertainty. That's what arithmetic really lost, plus every other
+rounding times the size of the result's sensitivity to it. It's all an estimate:
 - A result with no uncertainty never has it. The `exp` of -800 ± 1 prints as `0 ± 0`.
-- It can miss a value that's off by little more than its uncertainty, if several roundings happen to
-  go the same way. It can miss more if many functions' roundings are in step with a formula's signs.
+- It can miss a value that's off by up to about twice its uncertainty, and rarely more. The worst
+  case is exact for readings, but for plain numbers, functions and lines it's found by sampling,
+  which is within a factor of 2 about 98 times in 100, however many there are.
+- The worst case goes by slopes alone. So roundings that are in step can be missed if they land on
+  a flat point, as when a number that they've moved to 0 is squared.
 - It misses what the guesses don't land on, such as a peak that's narrower than the rounding, or the
   pole of a logarithm or of `atanh`.
 - It misses rounding that's left when other rounding, some 1e16 times larger, cancels.
 - It can't see how a number was worked out before it was passed in. Two plain numbers that are the
   same float count as one number, so one minus the other has no rounding.
 - It can warn of a value that's right, such as a reading of exactly 1e15 ± 0.01, or the `acos` of
-  exactly 1 plus 0 ± 1e-9. It often does when a formula's uncertainty is only the trace of an error
-  that should have canceled.
+  exactly 1 plus 0 ± 1e-9, or a mean that's finer than its readings' floats, whose roundings did
+  average out. It often does when a formula's uncertainty is only the trace of an error that should
+  have canceled.
 - The warning never goes once rounding may have overflowed, or passed a pole of `divided_by`, `pow`
   or `tan`, or may be all that separates a line's xs.
 - For repeats and lines it takes the worst case, in which every number is off by as much as the
@@ -305,8 +314,9 @@ only tested,** except where a rule here says so. No proof rules out a panic.
   Generated linear formulas are never flagged, at scales from 1e-297 to 1e297, and nor are some
   identities, or a measurement minus itself. Two recurrences are followed for 2,000 steps.
 - Which results have lost digits. Drawn formulas and long calculations are compared with 800-bit
-  arithmetic, and every function is given an operand whose rounding is known. Ordinary readings get
-  no warning from any operation, or in thousands of steps.
+  arithmetic, and every function is given an operand whose rounding is known. Up to 2,000 roundings
+  of each kind are put in step with drawn weights. Ordinary readings get no warning from any
+  operation, or in thousands of steps.
 - The values and uncertainties of repeats and lines, and a line's scatter. They're compared with the
   textbook formulas at many scales and far from zero, and with example H.3 of the same Guide. Their
   warning of lost digits is compared with the same data near zero.

@@ -128,5 +128,5 @@ pub fn Measurement.has_lost_digits(self) -> Bool {
     term.sensitivity.abs() * roundoff.most_in([source.value])
   })
 
-  @uncertainty > 0.0 and roundoff.may_exceed(@roundoff, of_sources, @uncertainty)
+  @uncertainty > 0.0 and @roundoff.may_exceed(of_sources, @uncertainty)
 }

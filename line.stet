@@ -60,8 +60,8 @@ pub fn line(name: Str, xs: [F64], ys: [F64]) -> Line fails Problem {
   tilt = fit.most_tilt(x_error, y_error) + roundoff.most_in([fit.slope])
   Line {
     scatter: fit.scatter,
-    slope: of_source(slope, roundoff.of_estimate(slope.name, tilt)),
-    level: of_source(level, roundoff.of_estimate(level.name, y_error)),
+    slope: of_source(slope, roundoff.of_estimate(slope.name, tilt, slope.value)),
+    level: of_source(level, roundoff.of_estimate(level.name, y_error, level.value)),
     mean_x: Measurement {
       ..exact(fit.mean_x.value),
       roundoff: roundoff.of_estimate("{name} mean x", x_error),

@@ -146,9 +146,9 @@ fn carry_roundoff(
   // The difference of two results of `f` may be off by this much.
   noise = 4.0 * roundoff.half_unit(value).abs()
 
-  var guesses = roundoff.of_step(step, left.value, right.value, value)
-  for i, edit guess in guesses {
-    (a, b) = (left.roundoff[i], right.roundoff[i])
+  var total = roundoff.of_step(step, left.value, right.value, value)
+  for i, edit guess in total.guesses {
+    (a, b) = (left.roundoff.guesses[i], right.roundoff.guesses[i])
     straight = left_slope.carry(a) + right_slope.carry(b)
 
     // The slopes mislead if `f` bends within the rounding, as when a number that was rounded to 0
@@ -164,7 +164,10 @@ fn carry_roundoff(
     if not is_bounded or step.passes_pole(left.value, right.value, x, y) { guess = F64.infinity() }
   }
 
-  guesses
+  from_left = left.roundoff.worst.scaled(left_slope.rise, left_slope.run)
+  from_right = right.roundoff.worst.scaled(right_slope.rise, right_slope.run)
+  total.worst = total.worst.plus(from_left.plus(from_right))
+  total
 }
 
 fn pair_sources(left: Measurement, right: Measurement) -> List<Pair> fails Problem {

@@ -4,18 +4,26 @@
 // measurement carries several guesses, in which every rounding has gone up or down. A guess has a
 // sign, so rounding adds up or cancels as it really does. A bound on its size would instead grow
 // exponentially in a long calculation, such as a rotation.
+//
+// In the guesses, many roundings average out. Real ones don't if they're in step with a formula's
+// signs, as in a mean of differences, so the worst case of those that can't be known counts too.
 
 import fnv
 import math { pi }
 import splitmix
+import ./worst_case { WorstCase }
 
 pub const count = 32
 
-// Each guess is the true value minus the float. It's infinite, and stays so, once it has overflowed
-// or passed a pole.
-pub type Roundoff = [F64; count]
+pub data Roundoff {
+  // Each guess is the true value minus the float. It's infinite, and stays so, once it has
+  // overflowed or passed a pole.
+  guesses: [F64; count],
+  // This leaves out the rounding of the sources' values, whose sensitivities give theirs exactly.
+  worst: WorstCase = worst_case.zero,
+}
 
-pub const zero: Roundoff = [0.0; count]
+pub const zero = Roundoff { guesses: [0.0; count] }
 
 // What made a result. The rounding of arithmetic can be worked out, and that of a function can't.
 pub type Step = sum | difference | product | quotient | function(Str)
@@ -23,19 +31,29 @@ pub type Step = sum | difference | product | quotient | function(Str)
 // A plain number is taken to be the same number wherever it's used.
 pub fn of_number(value: F64) -> Roundoff {
   if value == 0.0 { return zero }
-  guesses(half_unit(value), splitmix.mix(value.abs().bits()) | outward)
+  unknown(half_unit(value), splitmix.mix(value.abs().bits()))
 }
 
 // Two readings may have been different numbers, even if they're the same float.
 pub fn of_reading(name: Str, value: F64) -> Roundoff {
   if value == 0.0 { return zero }
-  guesses(half_unit(value), splitmix.mix(fnv.hash_64(name)) | outward)
+  Roundoff { guesses: guesses(half_unit(value), splitmix.mix(fnv.hash_64(name)) | outward) }
 }
 
 // Returns the rounding of a statistic, which is off by what's known and by up to `size` more.
-pub fn of_estimate(name: Str, size: F64, known: F64 = 0.0) -> Roundoff {
-  if not size.is_finite() { return [F64.infinity(); count] }
-  guesses(size, splitmix.mix(fnv.hash_64(name)) | outward, known)
+// `source_value` is its value if it's a source.
+pub fn of_estimate(name: Str, size: F64, source_value: F64 = 0.0, known: F64 = 0.0) -> Roundoff {
+  if not size.is_finite() { return Roundoff { guesses: [F64.infinity(); count] } }
+
+  seed = splitmix.mix(fnv.hash_64(name))
+  Roundoff {
+    guesses: guesses(size, seed | outward, known),
+    worst: worst_case.of_error(size - most_in([source_value]), seed),
+  }
+}
+
+fn unknown(size: F64, seed: u64) -> Roundoff {
+  Roundoff { guesses: guesses(size, seed | outward), worst: worst_case.of_error(size, seed) }
 }
 
 // Returns the most that rounding can have moved any of these numbers. That's also the most for
@@ -48,9 +66,9 @@ pub fn most_in(values: [F64]) -> F64 {
 
 // Says whether rounding may be more than the limit, given the most that the rounding of the
 // sources' values can add up to.
-pub fn may_exceed(roundoff: Roundoff, of_sources: F64, limit: F64) -> Bool {
-  known = roundoff[count - 1]
-  roundoff.any(guess => guess.abs() > limit) or known.abs() + of_sources > limit
+pub fn Roundoff.may_exceed(self, of_sources: F64, limit: F64) -> Bool {
+  known = @guesses[count - 1]
+  @guesses.any(guess => guess.abs() > limit) or known.abs() + of_sources + @worst.size() > limit
 }
 
 // Returns the rounding that a step adds, when it takes `a` and `b` to this value.
@@ -65,12 +83,12 @@ pub fn of_step(step: Step, a: F64, b: F64, value: F64) -> Roundoff {
     :product => a.mul_add(b, -value)
     :quotient => (-value).mul_add(b, a) / b
     :function(name) =>
-      return guesses(2.0 * half_unit(value), splitmix.mix(fnv.hash_64(name, signs)) | outward)
+      return unknown(2.0 * half_unit(value), splitmix.mix(fnv.hash_64(name, signs)))
   }
 
   // Even an exact step is in doubt. Its result prints only as finely as floats are spaced, and in
   // x + y - y the two ys may have been different numbers.
-  guesses(half_unit(value), signs, known)
+  Roundoff { guesses: guesses(half_unit(value), signs, known) }
 }
 
 fn Step.may_underflow(self, a: F64, b: F64) -> Bool {
@@ -107,13 +125,13 @@ const outward: u64 = 1
 const reaches = List.filled_by(count, i => min(1.0, F64(count - 1 - i) / 8.0))
 
 // Each bit of `signs` says whether one guess is above what's known or below it, by up to `size`.
-fn guesses(size: F64, signs: u64, known: F64 = 0.0) -> Roundoff {
-  var roundoff = zero
-  for i, edit guess in roundoff {
+fn guesses(size: F64, signs: u64, known: F64 = 0.0) -> [F64; count] {
+  var all = zero.guesses
+  for i, edit guess in all {
     guess = known + reaches[i] * if ((signs >> i) & 1) == 1 { size } else { -size }
   }
 
-  roundoff
+  all
 }
 
 // Returns the most that rounding to this float can have moved a number, with the float's sign.
@@ -124,9 +142,9 @@ pub fn half_unit(value: F64) -> F64 {
 
 // Returns the rounding that's left when one float is taken from an equal one.
 pub fn difference(left: Roundoff, right: Roundoff) -> Roundoff {
-  var roundoff = zero
-  for i, edit guess in roundoff {
-    if left[i] != right[i] { guess = left[i] - right[i] }
+  var roundoff = Roundoff { ..zero, worst: left.worst.plus(right.worst.scaled(-1.0)) }
+  for i, edit guess in roundoff.guesses {
+    if left.guesses[i] != right.guesses[i] { guess = left.guesses[i] - right.guesses[i] }
   }
 
   roundoff

@@ -2,7 +2,9 @@
 const gap = F64.epsilon()
 
 // The last guess has only the rounding that's known.
-fn known(step: Step, a: F64, b: F64, value: F64) -> F64 { of_step(step, a, b, value)[count - 1] }
+fn known(step: Step, a: F64, b: F64, value: F64) -> F64 {
+  of_step(step, a, b, value).guesses[count - 1]
+}
 
 test "what arithmetic loses is known, with its sign, whichever operand is larger" {
   (large, small) = (each(1.0, -1.0), each(gap, -gap) / 8.0)

@@ -32,6 +32,7 @@ table Entry | margin: F64 {
   repeats   | 1.01
   line_ys   | 1.01
   line_xs   | 2.0
+  slope     | 2.0
   plain     | 2.0
   function  | 2.0
 }
@@ -45,6 +46,10 @@ fn Entry.rounded(self, whole: Int, fraction: F64) -> Measurement {
     :repeats => repeats(name, [x, x])
     :line_ys => line(name, steps, [x, x, x]).y_at(0)
     :line_xs => line(name, steps.map(step => x + step), steps).x_at(0)
+    :slope => {
+      ys = [-fraction, 0.0, fraction].map(y => y + F64(far))
+      line(name, [-1.0, 0.0, 1.0], ys).slope().plus(far + whole)
+    }
     :plain => exact(x)
     :function => exact((2.0 * x * fraction).sqrt()).hypot(far + whole)
   }
@@ -69,6 +74,15 @@ test "roundings that are in step with drawn weights get the warning, however the
   expect warns_at(total, error / entry.margin) and not warns_at(total, 10.0 * error)
   expect not warns_at(total.minus(total), 1e-30)
   expect not warns_at(total.times(3).minus(total).minus(total.times(2)), 1e-6)
+}
+
+test "timestamps that are plain numbers lose the same digits as readings do" {
+  count = each(10, 1000, 10_000)
+  width = mean(List.filled_by(count, i => {
+    reading("jitter {i}", 0.0, 1.4e-6).plus(exact(1.8e9 + 0.1 + F64(i)).minus(1.8e9 + F64(i)))
+  }))
+
+  expect width.has_lost_digits() == (count > 10)
 }
 
 test "a timestamp that ends one period and starts the next takes its rounding with it" {

@@ -1,0 +1,31 @@
+test "one error's worst case is its size" (seed: u64) {
+  expect of_error(-3.0, seed).size().is_near(3.0, 1e-14) and of_error(0.0, seed).size() == 0.0
+}
+
+test "that of many is nearly always within a factor of 2 of their sum, whatever their signs" {
+  errors = each(2, 10, 300)
+  var rng = random.new(1), near = 0
+  for _ in 0..1000 {
+    var total = zero, expected = 0.0
+    for _ in 0..errors {
+      error = rng.normal()
+      total = total.plus(of_error(error, error.bits()))
+      expected += error.abs()
+    }
+
+    expect expected / 4.0 < total.size() < expected * 4.0
+    if expected / 2.0 < total.size() < expected * 2.0 { near += 1 }
+  }
+
+  expect near >= 970
+}
+
+test "an error cancels with itself, and doesn't grow as it's turned" {
+  (c, s) = (F64(0.1).cos(), F64(0.1).sin())
+  var x = of_error(1.0, 7), y = zero
+  for _ in 0..1000 {
+    (x, y) = (x.scaled(c).plus(y.scaled(-s)), x.scaled(s).plus(y.scaled(c)))
+  }
+
+  expect x.size().is_near(F64(100).cos(), 1e-9) and x.plus(x.scaled(-1.0)).size() == 0.0
+}
