@@ -157,7 +157,7 @@ Angles are in radians. A call that has no answer fails with a `Problem`, such as
 
 An operation takes a few microseconds, plus time in proportion to its operands' sources. So add up
 a long list with `sum`, which takes about a quarter of a second for 100,000 readings. A measurement
-takes about 2.6 KB, plus 16 bytes for each source.
+takes about 2.8 KB, plus 16 bytes for each source.
 
 ## Errors that cancel
 
@@ -179,11 +179,15 @@ trials land from the linear prediction. A result is flagged, and says so when it
 is more than a fifth of its uncertainty or the formula has no value in some trial.
 
 This judges the whole formula, so fifty gentle steps can add up to a flag, and `x.exp().ln()` gets
-none. A curve counts however small it is beside the value. But the flag is an estimate:
+none. A curve counts however small it is beside the value, and small ones add up over any number of
+steps. But the flag is an estimate:
 - It misses what the trials don't land on, such as a pole or a jump beyond 2.4 uncertainties, or a
   peak much narrower than the uncertainty.
 - It can miss a curve when floats run out of digits: if a step doesn't move the float that it's
   given, as in the `sin` of 1e17 ± 1, or if the curve is left when far larger errors cancel.
+- It can miss a curve that the worst case of the trials' own rounding could explain. Each step that
+  isn't linear may hide about a hundred gaps between floats, or a few times its own curve if that's
+  less. That's usually under a millionth of the uncertainty.
 - It can take rounding for a curve when a formula's curves and uncertainty all cancel, as in
   sin² + cos² of 10000 ± 0.00001.
 - With several sources it varies with their names, which set the order of the trials. For a product
@@ -312,7 +316,8 @@ only tested,** except where a rule here says so. No proof rules out a panic.
 - Which formulas are flagged. The linearity error of each operation is compared with plain
   arithmetic in the same trials, and with calculus for curves too faint for floats to show.
   Generated linear formulas are never flagged, at scales from 1e-297 to 1e297, and nor are some
-  identities, or a measurement minus itself. Two recurrences are followed for 2,000 steps.
+  identities, or a measurement minus itself. Two recurrences are followed for 2,000 steps, and
+  faint curves are added up during and after five long detours.
 - Which results have lost digits. Drawn formulas and long calculations are compared with 800-bit
   arithmetic, and every function is given an operand whose rounding is known. Up to 2,000 roundings
   of each kind are put in step with drawn weights. Ordinary readings get no warning from any

@@ -23,6 +23,8 @@ fn Slope.carry(self, change: F64) -> F64 {
   (rise * (fraction / run)).ldexp(rise_exponent + exponent - run_exponent)
 }
 
+fn Slope.carry_all(self, errors: WorstCase) -> WorstCase { errors.scaled(@rise, @run) }
+
 // Returns `f` of two measurements, given its slope by each operand at any point.
 fn combine(
   step: Step,
@@ -39,7 +41,7 @@ fn combine(
   left_slope = by_left(left.value, right.value)
   right_slope = by_right(left.value, right.value)
   var combined = propagate(f(left.value, right.value), left, right, left_slope, right_slope)
-  combined.trials = run_trials(combined, left, right, f, by_left, by_right)
+  (combined.trials, combined.slack) = run_trials(step, combined, left, right, f, by_left, by_right)
   combined.roundoff = carry_roundoff(step, combined.value, left, right, f, left_slope, right_slope)
   combined
 }
@@ -80,19 +82,21 @@ fn net_sensitivity(by_left: F64, by_right: F64) -> F64 {
 }
 
 // Applies `f` in each of the operands' trials, and compares that with what `combined` predicts.
+// Returns the result's trials and its slack.
 fn run_trials(
+  step: Step,
   combined: Measurement,
   left: Measurement,
   right: Measurement,
   f: pure fn(F64, F64) -> F64,
   by_left: pure fn(F64, F64) -> Slope,
   by_right: pure fn(F64, F64) -> Slope,
-) -> Trials {
+) -> (Trials, WorstCase) {
   left_slope = by_left(left.value, right.value)
   right_slope = by_right(left.value, right.value)
 
   // A trial stays undefined unless it gets to the end of the loop.
-  var tried: Trials = [trials.undefined; trials.count]
+  var tried: Trials = [trials.undefined; trials.count], most_error = 0.0
   for i, edit trial in tried {
     a = left.trials[i]
     b = right.trials[i]
@@ -103,22 +107,31 @@ fn run_trials(
     shift = left_slope.carry(a.shift) + right_slope.carry(b.shift)
     if not shift.is_finite() { continue }
 
+    dropped = (left_slope.carry(a.dropped), right_slope.carry(b.dropped))
     carried = Trial {
       shift,
       excess: finite_or_zero(left_slope.carry(a.excess) + right_slope.carry(b.excess)),
       doubt: finite_or_zero(left_slope.carry(a.doubt).abs() + right_slope.carry(b.doubt).abs()),
-      dropped: finite_or_zero(left_slope.carry(a.dropped) + right_slope.carry(b.dropped)),
+      dropped: finite_or_zero(dropped.0 + dropped.1),
     }
 
     from_left = estimate(a, left.value, left_slope, () => by_left(x, y))
     from_right = estimate(b, right.value, right_slope, () => by_right(x, y))
-    trial = carried.compared_with(f(x, y), combined.value, from_left.plus(from_right))
+    (compared, error) = carried.compared_with(f(x, y), combined.value, from_left.plus(from_right))
+    trial = compared
+
+    // What's been dropped is rounded too, which is all that's left of it if it cancels.
+    most_error = max(most_error, error + 16.0 * F64.epsilon() * (dropped.0.abs() + dropped.1.abs()))
 
     // Where the sensitivities have all canceled, any shift that's left is only rounding.
     if combined.uncertainty == 0.0 { trial.shift = 0.0 }
   }
 
-  tried
+  // The step's own is added last, so that it isn't rounded away if its operands' slack cancels.
+  own = trials.slack_of_step(tried, most_error, step.seed(left.value, right.value, combined.value))
+  slack = left_slope.carry_all(left.slack).plus(right_slope.carry_all(right.slack)).plus(own)
+  trials.restore_curves(edit tried, slack)
+  (tried, slack)
 }
 
 // Estimates what one operand does to a trial, taking its slope to change evenly on the way.
@@ -128,6 +141,7 @@ fn estimate(operand: Trial, value: F64, slope: Slope, end_slope: pure fn() -> Sl
   bend = if change == 0.0 { 0.0 } else { (end_slope().carry(change) - straight) / 2.0 }
   Estimate {
     bend,
+    bend_size: bend.abs(),
     movement: finite_or_zero(straight.abs() + bend.abs()),
     noise: slope.carry(trials.rounding_error(value, operand.outcome(value))).abs(),
   }
@@ -164,8 +178,8 @@ fn carry_roundoff(
     if not is_bounded or step.passes_pole(left.value, right.value, x, y) { guess = F64.infinity() }
   }
 
-  from_left = left.roundoff.worst.scaled(left_slope.rise, left_slope.run)
-  from_right = right.roundoff.worst.scaled(right_slope.rise, right_slope.run)
+  from_left = left_slope.carry_all(left.roundoff.worst)
+  from_right = right_slope.carry_all(right.roundoff.worst)
   total.worst = total.worst.plus(from_left.plus(from_right))
   total
 }

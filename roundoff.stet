@@ -68,27 +68,31 @@ pub fn most_in(values: [F64]) -> F64 {
 // sources' values can add up to.
 pub fn Roundoff.may_exceed(self, of_sources: F64, limit: F64) -> Bool {
   known = @guesses[count - 1]
-  @guesses.any(guess => guess.abs() > limit) or known.abs() + of_sources + @worst.size() > limit
+  @guesses.any(guess => guess.abs() > limit) or @worst.exceeds(limit - known.abs() - of_sources)
 }
 
 // Returns the rounding that a step adds, when it takes `a` and `b` to this value.
 pub fn of_step(step: Step, a: F64, b: F64, value: F64) -> Roundoff {
   if value == 0.0 and not step.may_underflow(a, b) { return zero }
 
-  // The same step on the same floats rounds in the same way.
-  signs = splitmix.mix(splitmix.mix(splitmix.mix(a.bits()) ^ b.bits()) ^ value.bits())
+  signs = step.seed(a, b, value)
   known = match step {
     :sum => sum_error(a, b)
     :difference => sum_error(a, -b)
     :product => a.mul_add(b, -value)
     :quotient => (-value).mul_add(b, a) / b
-    :function(name) =>
-      return unknown(2.0 * half_unit(value), splitmix.mix(fnv.hash_64(name, signs)))
+    :function(_) => return unknown(2.0 * half_unit(value), signs)
   }
 
   // Even an exact step is in doubt. Its result prints only as finely as floats are spaced, and in
   // x + y - y the two ys may have been different numbers.
   Roundoff { guesses: guesses(half_unit(value), signs, known) }
+}
+
+// The same step on the same floats rounds in the same way.
+pub fn Step.seed(self, a: F64, b: F64, value: F64) -> u64 {
+  seed = splitmix.mix(splitmix.mix(splitmix.mix(a.bits()) ^ b.bits()) ^ value.bits())
+  if self is :function(name) { splitmix.mix(fnv.hash_64(name, seed)) } else { seed }
 }
 
 fn Step.may_underflow(self, a: F64, b: F64) -> Bool {

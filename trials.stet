@@ -5,6 +5,8 @@
 
 import fnv
 import random
+import splitmix
+import ./worst_case { WorstCase }
 
 pub const count = 64
 
@@ -16,9 +18,10 @@ pub data Trial {
   excess: F64 = 0.0,
   // How much of the excess may only be rounding.
   doubt: F64 = 0.0,
-  // What has been left out of the excess so far, because rounding could explain it.
+  // What has been left out of the excess so far, because rounding could explain it. It's put
+  // back if it outgrows the measurement's slack.
   dropped: F64 = 0.0,
-} where not shift.is_nan(), not excess.is_nan(), not doubt.is_nan(), not dropped.is_nan()
+} where not shift.is_nan(), not excess.is_nan(), not doubt.is_nan(), dropped.is_finite()
 
 pub type Trials = [Trial; count]
 
@@ -63,6 +66,8 @@ pub fn moved(value: F64, change: F64) -> F64 {
 pub data Estimate {
   // The excess that the operation adds to its operands'. It's exactly 0 for a linear one.
   bend: F64,
+  // The size of that, before one operand's part cancels the other's.
+  bend_size: F64,
   // How far the operands move the outcome, before any of that cancels.
   movement: F64,
   // How far their rounding may move it.
@@ -72,6 +77,7 @@ pub data Estimate {
 pub fn Estimate.plus(self, other: Estimate) -> Estimate {
   Estimate {
     bend: @bend + other.bend,
+    bend_size: @bend_size + other.bend_size,
     movement: @movement + other.movement,
     noise: @noise + other.noise,
   }
@@ -85,10 +91,10 @@ const estimate_precision = 1e-6
 const most_doubt = 1e-9
 
 // Completes a trial that has been carried through an operation's slopes, given what it actually
-// came to.
-pub fn Trial.compared_with(self, actual: F64, value: F64, estimate: Estimate) -> Trial {
+// came to. Also returns the most rounding that this step has added to it.
+pub fn Trial.compared_with(self, actual: F64, value: F64, estimate: Estimate) -> (Trial, F64) {
   observed = actual - value - @shift
-  if not observed.is_finite() { return undefined }
+  if not observed.is_finite() { return (undefined, 0.0) }
 
   noise = finite_or_zero(estimate.noise + rounding_error(value, actual))
 
@@ -113,10 +119,40 @@ pub fn Trial.compared_with(self, actual: F64, value: F64, estimate: Estimate) ->
   // In sin² + cos², a faint curve may have been dropped from one term and kept in the other.
   cancels_dropped = (excess + @dropped).abs() < @dropped.abs() / 2.0
 
-  if is_rounding or cancels_dropped {
+  trial = if is_rounding or cancels_dropped {
     Trial { shift: @shift, doubt, dropped: finite_or_zero(@dropped + excess) }
   } else {
     Trial { ..self, excess, doubt }
+  }
+
+  // However slight a bend is, its estimate isn't off by much more than its own size.
+  if is_slight {
+    error = min(error, 4.0 * estimate.bend_size + rounding_error(estimate.movement, 0.0))
+  }
+
+  (trial, error)
+}
+
+// Returns the rounding that a step adds to these trials. The same step rounds in the same way if
+// it comes to the same trials.
+pub fn slack_of_step(trials: Trials, size: F64, step_seed: u64) -> WorstCase {
+  if size == 0.0 { return worst_case.zero }
+
+  var seed = step_seed
+  for trial in trials {
+    seed = splitmix.mix(seed ^ trial.shift.bits()) ^ (trial.excess + trial.dropped).bits()
+  }
+
+  worst_case.of_error(size, seed)
+}
+
+// Puts back what has been dropped from a trial, once it's more than all the rounding so far could
+// explain. The doubt alone would let every one of any number of steps drop a small curve.
+pub fn restore_curves(edit trials: Trials, slack: WorstCase) {
+  for edit trial in trials {
+    if trial.dropped != 0.0 and not slack.exceeds(trial.dropped.abs() / 2.0) {
+      trial = Trial { ..trial, excess: trial.excess + trial.dropped, dropped: 0.0 }
+    }
   }
 }
 

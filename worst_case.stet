@@ -51,9 +51,7 @@ pub fn WorstCase.plus(self, other: WorstCase) -> WorstCase {
   WorstCase { samples }
 }
 
-pub fn WorstCase.size(self) -> F64 {
-  var sizes = @samples
-  for edit size in sizes { size = size.abs() }
-  sizes.sort()
-  sizes[count / 2]
+// Says whether the errors may add up to more than the limit, going by the median sample's size.
+pub fn WorstCase.exceeds(self, limit: F64) -> Bool {
+  @samples.count(sample => sample.abs() > limit) >= count / 2
 }

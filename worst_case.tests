@@ -1,5 +1,9 @@
+fn WorstCase.is_within(self, factor: F64, expected: F64) -> Bool {
+  @exceeds(expected / factor) and not @exceeds(expected * factor)
+}
+
 test "one error's worst case is its size" (seed: u64) {
-  expect of_error(-3.0, seed).size().is_near(3.0, 1e-14) and of_error(0.0, seed).size() == 0.0
+  expect of_error(-3.0, seed).is_within(1.0 + 1e-14, 3.0) and not of_error(0.0, seed).exceeds(0.0)
 }
 
 test "that of many is nearly always within a factor of 2 of their sum, whatever their signs" {
@@ -13,8 +17,8 @@ test "that of many is nearly always within a factor of 2 of their sum, whatever 
       expected += error.abs()
     }
 
-    expect expected / 4.0 < total.size() < expected * 4.0
-    if expected / 2.0 < total.size() < expected * 2.0 { near += 1 }
+    expect total.is_within(4.0, expected)
+    if total.is_within(2.0, expected) { near += 1 }
   }
 
   expect near >= 970
@@ -27,5 +31,5 @@ test "an error cancels with itself, and doesn't grow as it's turned" {
     (x, y) = (x.scaled(c).plus(y.scaled(-s)), x.scaled(s).plus(y.scaled(c)))
   }
 
-  expect x.size().is_near(F64(100).cos(), 1e-9) and x.plus(x.scaled(-1.0)).size() == 0.0
+  expect x.is_within(1.0 + 1e-9, F64(100).cos()) and not x.plus(x.scaled(-1.0)).exceeds(0.0)
 }

@@ -1,6 +1,7 @@
 // Two formulas for the same thing differ by a constant, however sharply their steps curve. So for
 // ordinary readings, their difference must never be flagged.
-import measured { Measurement, reading }
+import measured { Measurement, mean, reading, readings }
+import random
 
 type Identity = square_of_sum | polar | log_of_power | log_of_product | double_angle | offset
 
@@ -25,4 +26,24 @@ test "the difference of two equal formulas isn't flagged" {
       }
     }
   }
+}
+
+test "rounding that's been dropped doesn't come back as a curve, however fine the reading" {
+  var rng = random.new(1)
+  for _ in 0..4000 {
+    value = F64(10).pow(-3.0 + 4.5 * rng.float())
+    x = reading("x", value, value * F64(10).pow(-1.0 - 15.0 * rng.float()))
+    same = x.exp().ln()
+    expect not same.times(3).minus(same).minus(same.times(2)).is_too_curved()
+  }
+}
+
+test "nor does it when two functions come to the same floats" {
+  x = reading("x", each(24.0, 26.0, 28.0), 0.5)
+  expect not x.tanh().minus(x.sinh().divided_by(x.cosh())).is_too_curved()
+}
+
+test "nor does it when it adds up over many readings" {
+  ks = readings("k", List.filled(10_000, each(6.53, 1.7)), 0.01)
+  expect mean(ks.map(k => k.times(4.81).divided_by(k.times(7.35)))).linearity_error() == 0.0
 }
