@@ -322,6 +322,8 @@ only tested,** except where a rule here says so. No proof rules out a panic.
   arithmetic, and every function is given an operand whose rounding is known. Up to 2,000 roundings
   of each kind are put in step with drawn weights. Ordinary readings get no warning from any
   operation, or in thousands of steps.
+- That both warnings still come with 100,000 pulses and two million steps. That's slow/longest.stet,
+  which `stet test` doesn't run. `stet build slow/longest.stet -o tmp/longest` builds it.
 - The values and uncertainties of repeats and lines, and a line's scatter. They're compared with the
   textbook formulas at many scales and far from zero, and with example H.3 of the same Guide. Their
   warning of lost digits is compared with the same data near zero.
