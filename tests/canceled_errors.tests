@@ -29,6 +29,18 @@ test "a real remainder stays" {
   expect "{x.hypot(1).minus(x)}" == "(5.02914190 ± 0.00000050)e-8 (digits lost to rounding)"
 }
 
+test "a real remainder that's under 1e-15 of what canceled is lost, with no warning" {
+  x = reading("x", 30_000_000.0, 1.0)
+  rest = x.hypot(1).minus(x)
+  expect rest.uncertainty == 0.0 and "{rest}" == "{rest.rounded()}"
+}
+
+test "an error that cancels in stages keeps a trace" {
+  k = reading("k", 6.53, 0.01)
+  rest = k.times(1.001).minus(k).minus(k.times(0.001))
+  expect "{rest}" == "(-2.975 ± 0.011)e-16 (digits lost to rounding)"
+}
+
 // Formulas that don't depend on k, with the cancellation in each operation that has two operands.
 type Constant = ratio | product | sum | difference | logs | angle | circle | root
 

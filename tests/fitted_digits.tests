@@ -60,6 +60,8 @@ test "the slope of xs that may truly be equal could be anything" {
 
 test "a scatter that's only rounding has lost digits" {
   expect line("a", [1.0, 2.0, 3.0], [0.1, 0.2, 0.3]).y_at(2).has_lost_digits()
+  expect "{line("a", [2.0, 4.0, 6.0], [0.206, 0.403, 0.600]).slope()}"
+    == "0.098500000000000000 ± 0.000000000000000012 (digits lost to rounding)"
 }
 
 test "ordinary points keep their digits, as do timestamps in seconds or milliseconds" {

@@ -1,4 +1,4 @@
-import measured { exact, reading }
+import measured { exact, reading, repeats }
 import ./helpers { is_close }
 import ./operations { Function, Operation }
 
@@ -123,6 +123,11 @@ test "a point with no slope takes an exact number, and no reading" {
   expect f.apply(m.minus(m).plus(reading("y", x, 0.1))) fails :no_slope(f.name)
   expect f.apply(exact(x)).uncertainty == 0.0
   expect f.apply(m.minus(m).plus(x)).uncertainty == 0.0
+}
+
+test "a point with no slope refuses equal repeats too, though they have no uncertainty" {
+  expect repeats("x", [0.0, 0.0, 0.0]).abs() fails :no_slope("abs")
+  expect "{exact(0.0).abs()}" == "0 ± 0"
 }
 
 test "a function that overflows fails" {

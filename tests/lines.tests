@@ -1,4 +1,4 @@
-import measured { Line, Measurement, line, reading, repeats }
+import measured { Line, Measurement, line, reading, repeats, screened_repeats }
 import random
 import ./helpers { is_close }
 
@@ -37,6 +37,25 @@ test "a sample's concentration is read off a line" {
   expect "{concentration}" == "5.107 ± 0.052"
   expect shares(concentration) == "sample 0.538, dye level 0.401, dye slope 0.061"
   expect "{dye().y_at(5)}" == "0.5025 ± 0.0035"
+}
+
+test "two samples that are read off one line share its errors" {
+  a = dye().x_at(repeats("a", [0.512, 0.520, 0.507]))
+  b = dye().x_at(repeats("b", [0.300, 0.310, 0.305]))
+  expect "{a}" == "5.107 ± 0.052" and "{b}" == "2.995 ± 0.046"
+  expect a.correlation(b) is some(r) and r.is_near(0.3945, 5e-5)
+
+  difference = a.minus(b)
+  expect "{difference}" == "2.112 ± 0.054"
+  expect difference.degrees_of_freedom() is some(count) and count.is_near(5.4860, 5e-5)
+  expect "{difference.interval()}" == "2.11 ± 0.14 (95%, k = 2.50)"
+  expect shares(difference) == "a 0.501, b 0.291, dye slope 0.208, dye level 0.000"
+}
+
+test "a screened sample is read off a line without its stray" {
+  screened = screened_repeats("sample", [0.512, 0.520, 0.507, 0.915])
+  expect screened.left_out == 0.915
+  expect "{dye().x_at(screened.reading).interval()}" == "5.11 ± 0.14 (95%, k = 2.63)"
 }
 
 test "a line's two sources count as one in a result's degrees of freedom" {
@@ -164,6 +183,11 @@ test "any finite points give one line in any order, or fail" (points: List<(F64,
   if first.y_at(1) returns y {
     expect "{y}" == "{second.y_at(1)}" and "{y.minus(second.y_at(1))}" == "0 ± 0"
   }
+}
+
+test "lines with one name share their sources if only their xs are shifted" {
+  shifted = line("dye", [10.0, 12.0, 14.0, 16.0, 18.0], absorbances)
+  expect "{shifted.y_at(15).minus(dye().y_at(5))}" == "0 ± 0"
 }
 
 test "different lines with one name clash" {

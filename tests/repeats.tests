@@ -64,6 +64,18 @@ test "repeats are the reading that has their numbers, and clash with any other" 
   expect t.minus(repeats("t", [43.97, 43.91, 43.98])) fails :name_clash("t")
 }
 
+test "different repeats that come to the same numbers are one source if they have one name" {
+  t = repeats("t", [1.0, 1.0, 4.0])
+  expect "{t.minus(repeats("t", [0.0, 3.0, 3.0]))}" == "0 ± 0"
+  expect "{t.minus(repeats("u", [0.0, 3.0, 3.0]))}" == "0.0 ± 1.4"
+}
+
+test "equal repeats get all their uncertainty from the resolution that's added" {
+  x = repeats("x", [5.0, 5.0, 5.0]).plus(reading("resolution", 0.0, 0.01 / F64(12).sqrt()))
+  expect "{x}" == "5.0000 ± 0.0029" and x.degrees_of_freedom() is none
+  expect "{x.interval()}" == "5.0000 ± 0.0057 (95%, k = 1.96)"
+}
+
 test "equal repeats give exactly their value" {
   expect "{repeats("x", [0.1, 0.1, 0.1])}" == "0.1 ± 0.0"
 

@@ -69,6 +69,11 @@ test "the rest count as all equal up to 1e-11 of their size, and no further" {
   expect gives(x, 5.01, "5.000000000020 ± 0.000000000020")
 }
 
+test "on a coarse display, a good repeat that's one step from most of the others is left out" {
+  x = screened_repeats("x", List.filled(20, 5.0) + [5.01, 5.01])
+  expect gives(x, 5.01, "5.00048 ± 0.00048")
+}
+
 test "a huge stray doesn't make the rest count as all equal" {
   expect gives(screened_repeats("t", good + [9.9e37]), 9.9e37, "43.955 ± 0.017")
 }
