@@ -171,7 +171,7 @@ pub fn Measurement.pow(self, power: any Operand) -> Measurement fails Problem {
 }
 
 fn slope_by_base(base: F64, exponent: F64) -> Slope {
-  if exponent == 0.0 { return Slope { rise: 0.0 } }
+  if exponent == 0.0 { return flat }
   if base == 0.0 and exponent < 1.0 { return no_slope }
 
   // Of the power and the one below it, either may be out of range when the other isn't.
@@ -186,7 +186,7 @@ fn slope_by_base(base: F64, exponent: F64) -> Slope {
 
 fn slope_by_exponent(base: F64, exponent: F64) -> Slope {
   if base > 0.0 { return Slope { rise: base.pow(exponent) * base.ln() } }
-  if base == 0.0 and exponent > 0.0 { Slope { rise: 0.0 } } else { no_slope }
+  if base == 0.0 and exponent > 0.0 { flat } else { no_slope }
 }
 
 // Returns the distance of the point (self, other) from the origin.
@@ -247,28 +247,13 @@ fn Measurement.apply(
   slope: pure fn(F64) -> Slope,
 ) -> Measurement fails Problem {
   @check_slope(name, slope(@value))
-  combine(
-    :function(name),
-    self,
-    exact(0.0),
-    (x, _) => f(x),
-    (x, _) => slope(x),
-    (_, _) => Slope { rise: 0.0 },
-  )
+  combine(:function(name), self, exact(0.0), (x, _) => f(x), (x, _) => slope(x), (_, _) => flat)
 }
 
 // Fails if the named function has no derivative, unless nothing moves this operand anyway.
 fn Measurement.check_slope(self, name: Str, slope: Slope) fails Problem {
   if slope.run == 0.0 and @terms.any(term => term.sensitivity != 0.0) { fail :no_slope(name) }
 }
-
-const no_slope = Slope { rise: 1.0, run: 0.0 }
-const rising = Slope { rise: 1.0 }
-const falling = Slope { rise: -1.0 }
-
-fn one_over(x: F64) -> Slope { Slope { rise: 1.0, run: x } }
-
-fn one_over_square(x: F64) -> Slope { Slope { rise: 1.0 / x, run: x } }
 
 // The factors keep their digits near 1, where 1 - x * x would lose them.
 fn one_minus_square(x: F64) -> F64 { (1.0 - x) * (1.0 + x) }

@@ -9,6 +9,7 @@ import ./freedom
 import ./grubbs
 import ./rounding
 import ./roundoff { Roundoff, Step }
+import ./slopes { Slope, falling, flat, no_slope, one_over, one_over_square, rising }
 import ./sources { Pair, Source, Term }
 import ./statistics
 import ./student

@@ -2,29 +2,6 @@
 
 part of measured
 
-// An operation's derivative with respect to one operand. It's kept as a fraction because the
-// quotient may be out of range when the sensitivities aren't, as in 1 / exp(400). A run of 0 means
-// that there's no derivative.
-type Slope { rise: F64, run: F64 = 1.0 }
-
-// Returns how far the result moves when the operand moves by `change`. If the operand doesn't move
-// then nor does the result, whatever the slope. If there's no slope, `check_slope` has made sure
-// that the operand has no sensitivities to carry.
-fn Slope.carry(self, change: F64) -> F64 {
-  if change == 0.0 or @run == 0.0 { return 0.0 }
-
-  ratio = change / @run
-  if @run == 1.0 or F64.smallest_normal() <= ratio.abs() <= F64.max_value() { return @rise * ratio }
-
-  // The product may be in range though the ratio isn't, so the exponents are added up separately.
-  (rise, rise_exponent) = @rise.frexp()
-  (run, run_exponent) = @run.frexp()
-  (fraction, exponent) = change.frexp()
-  (rise * (fraction / run)).ldexp(rise_exponent + exponent - run_exponent)
-}
-
-fn Slope.carry_all(self, errors: WorstCase) -> WorstCase { errors.scaled(@rise, @run) }
-
 // Returns `f` of two measurements, given its slope by each operand at any point.
 fn combine(
   step: Step,
