@@ -35,7 +35,7 @@ pub fn Measurement.plus(self, other: any Operand) -> Measurement fails Problem {
   claim if succeeds { result.value == @value + other.measurement().value }
   claim if succeeds { result.joins_sources(self, other.measurement()) }
 
-  combine(:sum, self, other.measurement(), (a, b) => a + b, (_, _) => rising, (_, _) => rising)
+  combine(:plus, self, other.measurement())
 }
 
 pub fn Measurement.minus(self, other: any Operand) -> Measurement fails Problem {
@@ -44,7 +44,7 @@ pub fn Measurement.minus(self, other: any Operand) -> Measurement fails Problem 
 
   subtrahend = other.measurement()
   if @is_same_as(subtrahend) { return @canceled(subtrahend) }
-  combine(:difference, self, subtrahend, (a, b) => a - b, (_, _) => rising, (_, _) => falling)
+  combine(:minus, self, subtrahend)
 }
 
 // Says whether the two are the same in all but their rounding.
@@ -72,15 +72,7 @@ pub fn Measurement.times(self, other: any Operand) -> Measurement fails Problem 
   claim if succeeds { result.value == @value * other.measurement().value }
   claim if succeeds { result.joins_sources(self, other.measurement()) }
 
-  factor = other.measurement()
-  combine(
-    :product,
-    self,
-    factor,
-    (a, b) => a * b,
-    (_, b) => Slope { rise: b },
-    (a, _) => Slope { rise: a },
-  )
+  combine(:times, self, other.measurement())
 }
 
 pub fn Measurement.divided_by(self, other: any Operand) -> Measurement fails Problem {
@@ -91,14 +83,7 @@ pub fn Measurement.divided_by(self, other: any Operand) -> Measurement fails Pro
   divisor = other.measurement()
   if divisor.value == 0.0 { fail :division_by_zero }
 
-  combine(
-    :quotient,
-    self,
-    divisor,
-    (a, b) => a / b,
-    (_, b) => one_over(b),
-    (a, b) => Slope { rise: -a / b, run: b },
-  )
+  combine(:divided_by, self, divisor)
 }
 
 pub fn Measurement.negated(self) -> Measurement fails Problem {

@@ -7,11 +7,13 @@ part analysis, arithmetic, functions, interval, line, propagation, repeats
 
 import ./freedom
 import ./grubbs
+import ./operators { Operator }
 import ./rounding
-import ./roundoff { Roundoff, Step }
-import ./slopes { Slope, falling, flat, no_slope, one_over, one_over_square, rising }
+import ./roundoff { Roundoff }
+import ./slopes { Slope }
 import ./sources { Pair, Source, Term }
 import ./statistics
+import ./steps { Step }
 import ./student
 import ./trials { Estimate, Trial, Trials, finite_or_zero }
 import ./worst_case { WorstCase }

@@ -9,8 +9,8 @@
 // signs, as in a mean of differences, so the worst case of those that can't be known counts too.
 
 import fnv
-import math { pi }
 import splitmix
+import ./steps { Step }
 import ./worst_case { WorstCase }
 
 pub const count = 32
@@ -24,9 +24,6 @@ pub data Roundoff {
 }
 
 pub const zero = Roundoff { guesses: [0.0; count] }
-
-// What made a result. The rounding of arithmetic can be worked out, and that of a function can't.
-pub type Step = sum | difference | product | quotient | function(Str)
 
 // A plain number is taken to be the same number wherever it's used.
 pub fn of_number(value: F64) -> Roundoff {
@@ -71,46 +68,29 @@ pub fn Roundoff.may_exceed(self, of_sources: F64, limit: F64) -> Bool {
   @guesses.any(guess => guess.abs() > limit) or @worst.exceeds(limit - known.abs() - of_sources)
 }
 
-// Returns the rounding that a step adds, when it takes `a` and `b` to this value.
-pub fn of_step(step: Step, a: F64, b: F64, value: F64) -> Roundoff {
-  if value == 0.0 and not step.may_underflow(a, b) { return zero }
+// Returns the rounding that a step adds.
+pub fn of_step(step: Step) -> Roundoff {
+  (a, b, value) = (step.left, step.right, step.value)
+  if value == 0.0 and not may_underflow(step) { return zero }
 
-  signs = step.seed(a, b, value)
-  known = match step {
-    :sum => sum_error(a, b)
-    :difference => sum_error(a, -b)
-    :product => a.mul_add(b, -value)
-    :quotient => (-value).mul_add(b, a) / b
-    :function(_) => return unknown(2.0 * half_unit(value), signs)
+  known = match step.operator {
+    :plus => sum_error(a, b)
+    :minus => sum_error(a, -b)
+    :times => a.mul_add(b, -value)
+    :divided_by => (-value).mul_add(b, a) / b
+    else => return unknown(2.0 * half_unit(value), step.seed())
   }
 
   // Even an exact step is in doubt. Its result prints only as finely as floats are spaced, and in
   // x + y - y the two ys may have been different numbers.
-  Roundoff { guesses: guesses(half_unit(value), signs, known) }
+  Roundoff { guesses: guesses(half_unit(value), step.seed(), known) }
 }
 
-// The same step on the same floats rounds in the same way.
-pub fn Step.seed(self, a: F64, b: F64, value: F64) -> u64 {
-  seed = splitmix.mix(splitmix.mix(splitmix.mix(a.bits()) ^ b.bits()) ^ value.bits())
-  if self is :function(name) { splitmix.mix(fnv.hash_64(name, seed)) } else { seed }
-}
-
-fn Step.may_underflow(self, a: F64, b: F64) -> Bool {
-  match self {
-    :sum | :difference => false
-    :product => a != 0.0 and b != 0.0
-    :quotient | :function(_) => a != 0.0
-  }
-}
-
-// Says whether there's a pole on the way from the operands (a, b) to (x, y).
-pub fn Step.passes_pole(self, a: F64, b: F64, x: F64, y: F64) -> Bool {
-  match self {
-    :quotient => y.sign() != b.sign()
-    :function("pow") => b < 0.0 and x.sign() != a.sign()
-    :function("tan") =>
-      (x - a).abs() >= pi or x.cos_full_range().sign() != a.cos_full_range().sign()
-    else => false
+fn may_underflow(step: Step) -> Bool {
+  match step.operator {
+    :plus | :minus => false
+    :times => step.left != 0.0 and step.right != 0.0
+    else => step.left != 0.0
   }
 }
 

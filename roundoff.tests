@@ -1,17 +1,18 @@
+import ./operators { Operator }
+
 // Floats near 1 are this far apart.
 const gap = F64.epsilon()
 
 // The last guess has only the rounding that's known.
-fn known(step: Step, a: F64, b: F64, value: F64) -> F64 {
-  of_step(step, a, b, value).guesses[count - 1]
+fn known(operator: Operator, a: F64, b: F64) -> F64 {
+  of_step(Step(operator, a, b)).guesses[count - 1]
 }
 
 test "what arithmetic loses is known, with its sign, whichever operand is larger" {
   (large, small) = (each(1.0, -1.0), each(gap, -gap) / 8.0)
-  expect known(:sum, large, small, large) == small and known(:sum, small, large, large) == small
-  expect known(:difference, large, small, large) == -small
-  expect known(:difference, small, large, -large) == small
+  expect known(:plus, large, small) == small and known(:plus, small, large) == small
+  expect known(:minus, large, small) == -small and known(:minus, small, large) == small
 
-  expect known(:product, large * (1.0 + gap), 1.0 - gap, large) == -large * gap * gap
-  expect known(:quotient, 1.0, 3.0 * large, large / 3.0) == large * gap / 12.0
+  expect known(:times, large * (1.0 + gap), 1.0 - gap) == -large * gap * gap
+  expect known(:divided_by, 1.0, 3.0 * large) == large * gap / 12.0
 }

@@ -1,7 +1,5 @@
 // An operation's derivatives, and how they carry a change from an operand to the result.
 
-import ./worst_case { WorstCase }
-
 // An operation's derivative with respect to one operand. It's kept as a fraction because the
 // quotient may be out of range when the sensitivities aren't, as in 1 / exp(400). A run of 0 means
 // that there's no derivative.
@@ -19,11 +17,12 @@ pub fn one_over_square(x: F64) -> Slope { Slope { rise: 1.0 / x, run: x } }
 // Returns how far the result moves when the operand moves by `change`. If the operand doesn't move
 // then nor does the result, whatever the slope. If there's no slope, `check_slope` has made sure
 // that the operand has no sensitivities to carry.
-pub fn Slope.carry(self, change: F64) -> F64 {
+pub inline fn Slope.carry(self, change: F64) -> F64 {
   if change == 0.0 or @run == 0.0 { return 0.0 }
+  if @run == 1.0 { return @rise * change }
 
   ratio = change / @run
-  if @run == 1.0 or F64.smallest_normal() <= ratio.abs() <= F64.max_value() { return @rise * ratio }
+  if F64.smallest_normal() <= ratio.abs() <= F64.max_value() { return @rise * ratio }
 
   // The product may be in range though the ratio isn't, so the exponents are added up separately.
   (rise, rise_exponent) = @rise.frexp()
@@ -31,5 +30,3 @@ pub fn Slope.carry(self, change: F64) -> F64 {
   (fraction, exponent) = change.frexp()
   (rise * (fraction / run)).ldexp(rise_exponent + exponent - run_exponent)
 }
-
-pub fn Slope.carry_all(self, errors: WorstCase) -> WorstCase { errors.scaled(@rise, @run) }
