@@ -106,7 +106,7 @@ pub fn Measurement.covariance(self, other: Measurement) -> F64 fails Problem {
 pub fn Measurement.linearity_error(self) -> F64? {
   claim if result is some(error) { error.is_finite() }
 
-  trials.typical_excess(@trials)
+  @trials.typical_excess()
 }
 
 // Says whether the formula curves too sharply for its uncertainty to be trusted, which is when the

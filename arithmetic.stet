@@ -52,7 +52,7 @@ fn Measurement.is_same_as(self, other: Measurement) -> Bool {
   @value == other.value
     and @uncertainty == other.uncertainty
     and @terms == other.terms
-    and @trials == other.trials
+    and @trials.equals_but_for_slack(other.trials)
 }
 
 // Returns this minus one that's the same. That's zero even if a sensitivity is too small to compute

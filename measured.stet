@@ -15,8 +15,7 @@ import ./sources { Pair, Source, Term }
 import ./statistics
 import ./steps { Step }
 import ./student
-import ./trials { Estimate, Trial, Trials, finite_or_zero }
-import ./worst_case { WorstCase }
+import ./trials { Trials }
 
 // Why a call has no answer.
 pub type Problem =
@@ -63,7 +62,6 @@ pub type Measurement {
   pub readonly uncertainty: F64,
   terms: List<Term>,  // In order of name.
   trials: Trials,
-  slack: WorstCase = worst_case.zero,  // The most rounding that there can be in a trial.
   roundoff: Roundoff,
 }
   claim @value.is_finite() and @uncertainty.is_finite() and @uncertainty >= 0.0

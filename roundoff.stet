@@ -10,12 +10,13 @@
 
 import fnv
 import splitmix
+import ./floats { finite_or_zero, moved }
 import ./steps { Step }
 import ./worst_case { WorstCase }
 
-pub const count = 32
+const count = 32
 
-pub data Roundoff {
+pub type Roundoff {
   // Each guess is the true value minus the float. It's infinite, and stays so, once it has
   // overflowed or passed a pole.
   guesses: [F64; count],
@@ -68,8 +69,37 @@ pub fn Roundoff.may_exceed(self, of_sources: F64, limit: F64) -> Bool {
   @guesses.any(guess => guess.abs() > limit) or @worst.exceeds(limit - known.abs() - of_sources)
 }
 
+// Returns what the operands' rounding does to a step's result, plus the step's own.
+pub fn after(step: Step, left: Roundoff, right: Roundoff) -> Roundoff {
+  // The difference of two results of the operator may be off by this much.
+  noise = 4.0 * half_unit(step.value).abs()
+
+  var total = of_step(step)
+  for i, edit guess in total.guesses {
+    (a, b) = (left.guesses[i], right.guesses[i])
+    straight = step.carry(a, b)
+
+    // The slopes mislead if the operator bends within the rounding, as when a number that was
+    // rounded to 0 is squared. So it's tried too, and the slopes carry just what's too fine to move
+    // its operands.
+    (x, y) = (moved(step.left, a), moved(step.right, b))
+    too_fine = step.carry(a - (x - step.left), b - (y - step.right))
+    tried = step.operator.value(x, y) - step.value + finite_or_zero(too_fine)
+
+    guess += if tried.is_finite() and not tried.is_near(straight, noise) { tried } else { straight }
+
+    is_bounded = a.is_finite() and b.is_finite() and guess.is_finite()
+    if not is_bounded or step.operator.passes_pole(step.left, step.right, x, y) {
+      guess = F64.infinity()
+    }
+  }
+
+  total.worst = total.worst.plus(step.carry_worst(left.worst, right.worst))
+  total
+}
+
 // Returns the rounding that a step adds.
-pub fn of_step(step: Step) -> Roundoff {
+fn of_step(step: Step) -> Roundoff {
   (a, b, value) = (step.left, step.right, step.value)
   if value == 0.0 and not may_underflow(step) { return zero }
 
@@ -119,7 +149,7 @@ fn guesses(size: F64, signs: u64, known: F64 = 0.0) -> [F64; count] {
 }
 
 // Returns the most that rounding to this float can have moved a number, with the float's sign.
-pub fn half_unit(value: F64) -> F64 {
+fn half_unit(value: F64) -> F64 {
   (_, exponent) = max(value.abs(), F64.smallest_normal()).frexp()
   max(F64(1).ldexp(exponent - 54), 5e-324).copysign(value)
 }

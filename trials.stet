@@ -6,12 +6,15 @@
 import fnv
 import random
 import splitmix
+import ./floats { finite_or_zero, moved }
+import ./slopes { Slope }
+import ./steps { Step }
 import ./worst_case { WorstCase }
 
-pub const count = 64
+const count = 64
 
 // In one trial, a formula comes to its value plus the shift and the excess.
-pub data Trial {
+type Trial {
   // What the sensitivities predict.
   shift: F64 = 0.0,
   // What they miss. It's infinite if the formula has no value in this trial.
@@ -23,11 +26,17 @@ pub data Trial {
   dropped: F64 = 0.0,
 } where not shift.is_nan(), not excess.is_nan(), not doubt.is_nan(), dropped.is_finite()
 
-pub type Trials = [Trial; count]
+pub type Trials {
+  all: [Trial; count],
+  // The most rounding that there can be in a trial.
+  slack: WorstCase = worst_case.zero,
+}
 
-pub const unmoved: Trials = [Trial {}; count]
+pub const unmoved = Trials { all: [Trial {}; count] }
 
-pub const undefined = Trial { excess: F64.infinity() }
+pub fn Trials.equals_but_for_slack(self, other: Trials) -> Bool { @all == other.all }
+
+const undefined = Trial { excess: F64.infinity() }
 
 // Errors that are spread evenly over the normal distribution, from -2.4 to 2.4.
 const standard_errors = List.filled_by(count, i => normal_quantile((F64(i) + 0.5) / F64(count)))
@@ -46,24 +55,77 @@ fn normal_quantile(probability: F64) -> F64 {
 // move independently, and a program gives the same answers on every run.
 pub fn of_source(name: Str, uncertainty: F64) -> Trials {
   var trials = unmoved
-  for i, error in standard_errors { trials[i] = Trial { shift: error * uncertainty } }
+  for i, error in standard_errors { trials.all[i] = Trial { shift: error * uncertainty } }
   var rng = random.new(fnv.hash_64(name))
-  rng.shuffle(edit trials)
+  rng.shuffle(edit trials.all)
   trials
 }
 
-pub fn Trial.change(self) -> F64 { @shift + @excess }
+fn Trial.change(self) -> F64 { @shift + @excess }
 
-pub fn Trial.outcome(self, value: F64) -> F64 { moved(value, @change()) }
+fn Trial.outcome(self, value: F64) -> F64 { moved(value, @change()) }
 
-pub fn moved(value: F64, change: F64) -> F64 {
-  // Adding 0 would turn -0 into 0, which takes atan2 from -pi to pi.
-  if change == 0.0 { value } else { value + change }
+// Takes the step in each of the operands' trials, and compares that with what its slopes predict.
+// `is_certain` says that the result has no uncertainty.
+pub fn after(step: Step, left: Trials, right: Trials, is_certain: Bool) -> Trials {
+  (operator, left_slope, right_slope) = (step.operator, step.left_slope, step.right_slope)
+
+  // A trial stays undefined unless it gets to the end of the loop.
+  var tried = [undefined; count], most_error = 0.0
+  for i, edit trial in tried {
+    a = left.all[i]
+    b = right.all[i]
+    if a == undefined or b == undefined { continue }
+
+    x = a.outcome(step.left)
+    y = b.outcome(step.right)
+    shift = step.carry(a.shift, b.shift)
+    if not shift.is_finite() { continue }
+
+    dropped = (left_slope.carry(a.dropped), right_slope.carry(b.dropped))
+    carried = Trial {
+      shift,
+      excess: finite_or_zero(step.carry(a.excess, b.excess)),
+      doubt: finite_or_zero(left_slope.carry(a.doubt).abs() + right_slope.carry(b.doubt).abs()),
+      dropped: finite_or_zero(dropped.0 + dropped.1),
+    }
+
+    from_left = estimate(a, step.left, left_slope, () => operator.left_slope(x, y))
+    from_right = estimate(b, step.right, right_slope, () => operator.right_slope(x, y))
+    (compared, error) =
+      carried.compared_with(operator.value(x, y), step.value, from_left.plus(from_right))
+    trial = compared
+
+    // What's been dropped is rounded too, which is all that's left of it if it cancels.
+    most_error = max(most_error, error + 16.0 * F64.epsilon() * (dropped.0.abs() + dropped.1.abs()))
+
+    // Where the sensitivities have all canceled, any shift that's left is only rounding.
+    if is_certain { trial.shift = 0.0 }
+  }
+
+  // The step's own is added last, so that it isn't rounded away if its operands' slack cancels.
+  own = slack_of_step(tried, most_error, step.seed())
+  slack = step.carry_worst(left.slack, right.slack).plus(own)
+  restore_curves(edit tried, slack)
+  Trials { all: tried, slack }
+}
+
+// Estimates what one operand does to a trial, taking its slope to change evenly on the way.
+fn estimate(operand: Trial, value: F64, slope: Slope, end_slope: pure fn() -> Slope) -> Estimate {
+  change = operand.change()
+  straight = slope.carry(change)
+  bend = if change == 0.0 { 0.0 } else { (end_slope().carry(change) - straight) / 2.0 }
+  Estimate {
+    bend,
+    bend_size: bend.abs(),
+    movement: finite_or_zero(straight.abs() + bend.abs()),
+    noise: slope.carry(rounding_error(value, operand.outcome(value))).abs(),
+  }
 }
 
 // What an operation's slopes say about one of its trials. That's rough if the operation bends
 // sharply, but unlike the difference of two outcomes, it isn't rounded away by a large value.
-pub data Estimate {
+type Estimate {
   // The excess that the operation adds to its operands'. It's exactly 0 for a linear one.
   bend: F64,
   // The size of that, before one operand's part cancels the other's.
@@ -74,7 +136,7 @@ pub data Estimate {
   noise: F64,
 }
 
-pub fn Estimate.plus(self, other: Estimate) -> Estimate {
+fn Estimate.plus(self, other: Estimate) -> Estimate {
   Estimate {
     bend: @bend + other.bend,
     bend_size: @bend_size + other.bend_size,
@@ -92,7 +154,7 @@ const most_doubt = 1e-9
 
 // Completes a trial that has been carried through an operation's slopes, given what it actually
 // came to. Also returns the most rounding that this step has added to it.
-pub fn Trial.compared_with(self, actual: F64, value: F64, estimate: Estimate) -> (Trial, F64) {
+fn Trial.compared_with(self, actual: F64, value: F64, estimate: Estimate) -> (Trial, F64) {
   observed = actual - value - @shift
   if not observed.is_finite() { return (undefined, 0.0) }
 
@@ -135,7 +197,7 @@ pub fn Trial.compared_with(self, actual: F64, value: F64, estimate: Estimate) ->
 
 // Returns the rounding that a step adds to these trials. The same step rounds in the same way if
 // it comes to the same trials.
-pub fn slack_of_step(trials: Trials, size: F64, step_seed: u64) -> WorstCase {
+fn slack_of_step(trials: [Trial; count], size: F64, step_seed: u64) -> WorstCase {
   if size == 0.0 { return worst_case.zero }
 
   var seed = step_seed
@@ -148,7 +210,7 @@ pub fn slack_of_step(trials: Trials, size: F64, step_seed: u64) -> WorstCase {
 
 // Puts back what has been dropped from a trial, once it's more than all the rounding so far could
 // explain. The doubt alone would let every one of any number of steps drop a small curve.
-pub fn restore_curves(edit trials: Trials, slack: WorstCase) {
+fn restore_curves(edit trials: [Trial; count], slack: WorstCase) {
   for edit trial in trials {
     if trial.dropped != 0.0 and not slack.exceeds(trial.dropped.abs() / 2.0) {
       trial = Trial { ..trial, excess: trial.excess + trial.dropped, dropped: 0.0 }
@@ -156,19 +218,14 @@ pub fn restore_curves(edit trials: Trials, slack: WorstCase) {
   }
 }
 
-// A trial keeps its value even if an estimate overflows, or a measure of its rounding does.
-pub fn finite_or_zero(x: F64) -> F64 {
-  if x.is_finite() { x } else { 0.0 }
-}
-
 // A generous bound on the rounding in a few operations on numbers of these sizes.
-pub fn rounding_error(a: F64, b: F64) -> F64 {
+fn rounding_error(a: F64, b: F64) -> F64 {
   16.0 * F64.epsilon() * max(max(a.abs(), b.abs()), F64.smallest_normal())
 }
 
 // Returns the root mean square of the excesses, or none if the formula has no value in some trial.
-pub fn typical_excess(trials: Trials) -> F64? {
+pub fn Trials.typical_excess(self) -> F64? {
   var typical = 0.0
-  for trial in trials { typical = typical.hypot(trial.excess / F64(count).sqrt()) }
+  for trial in @all { typical = typical.hypot(trial.excess / F64(count).sqrt()) }
   if typical.is_finite() { typical } else { none }
 }

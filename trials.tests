@@ -5,7 +5,7 @@ import ./tests/operations { Function, Operation }
 // A measurement, with what plain arithmetic makes of its formula in each trial.
 type Tried { measurement: Measurement, outcomes: List<F64> }
 
-fn errors_of(name: Str) -> List<F64> { of_source(name, 1.0).map(trial => trial.shift) }
+fn errors_of(name: Str) -> List<F64> { of_source(name, 1.0).all.map(trial => trial.shift) }
 
 fn Tried.new(name: Str, value: F64, uncertainty: F64) -> Tried {
   Tried {
