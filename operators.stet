@@ -1,7 +1,4 @@
 // What each operation does to plain numbers: its value, its slopes and its poles.
-//
-// A step asks for these in each of its trials and guesses. They're `inline`, as `carry` is, since
-// the calls would add about a quarter to the time of a sum or a product.
 
 import math { pi }
 import ./slopes { Slope, falling, flat, no_slope, one_over, one_over_square, rising }

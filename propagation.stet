@@ -3,7 +3,11 @@
 part of measured
 
 // Returns the operator's result for two measurements.
-fn combine(operator: Operator, left: Measurement, right: Measurement) -> Measurement fails Problem {
+//
+// This is `inline`, as is what it calls for each trial and guess, so that every operation gets its
+// own copy of those loops with its slopes folded in. A sum takes about a third longer otherwise.
+inline fn combine(operator: Operator, left: Measurement, right: Measurement) -> Measurement
+    fails Problem {
   claim if succeeds {
     identical(result.value, operator.value(left.value, right.value))
   }

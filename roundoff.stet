@@ -70,7 +70,7 @@ pub fn Roundoff.may_exceed(self, of_sources: F64, limit: F64) -> Bool {
 }
 
 // Returns what the operands' rounding does to a step's result, plus the step's own.
-pub fn after(step: Step, left: Roundoff, right: Roundoff) -> Roundoff {
+pub inline fn after(step: Step, left: Roundoff, right: Roundoff) -> Roundoff {
   // The difference of two results of the operator may be off by this much.
   noise = 4.0 * half_unit(step.value).abs()
 

@@ -1,5 +1,7 @@
 // An operation's derivatives, and how they carry a change from an operand to the result.
 
+import hint
+
 // An operation's derivative with respect to one operand. It's kept as a fraction because the
 // quotient may be out of range when the sensitivities aren't, as in 1 / exp(400). A run of 0 means
 // that there's no derivative.
@@ -25,6 +27,7 @@ pub inline fn Slope.carry(self, change: F64) -> F64 {
   if F64.smallest_normal() <= ratio.abs() <= F64.max_value() { return @rise * ratio }
 
   // The product may be in range though the ratio isn't, so the exponents are added up separately.
+  hint.cold_path()
   (rise, rise_exponent) = @rise.frexp()
   (run, run_exponent) = @run.frexp()
   (fraction, exponent) = change.frexp()

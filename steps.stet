@@ -16,7 +16,7 @@ pub data Step {
   right_slope: Slope,
 }
 
-pub fn Step.new(operator: Operator, left: F64, right: F64) -> Step {
+pub inline fn Step.new(operator: Operator, left: F64, right: F64) -> Step {
   Step {
     operator,
     left,
@@ -32,8 +32,13 @@ pub inline fn Step.carry(self, left_change: F64, right_change: F64) -> F64 {
   @left_slope.carry(left_change) + @right_slope.carry(right_change)
 }
 
-// Does the same for the worst cases of the operands' rounding.
-pub fn Step.carry_worst(self, left: WorstCase, right: WorstCase) -> WorstCase {
+// Returns the most that it moves, if the two changes may go either way.
+pub inline fn Step.carry_sizes(self, left_change: F64, right_change: F64) -> F64 {
+  @left_slope.carry(left_change).abs() + @right_slope.carry(right_change).abs()
+}
+
+// Takes the worst cases of the operands' rounding through the slopes.
+pub inline fn Step.carry_worst(self, left: WorstCase, right: WorstCase) -> WorstCase {
   from_left = left.scaled(@left_slope.rise, @left_slope.run)
   from_left.plus(right.scaled(@right_slope.rise, @right_slope.run))
 }

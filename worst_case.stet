@@ -8,8 +8,10 @@
 import math { pi }
 import random
 
-// The estimate is exact for one error. For many, it's within a factor of 2 about 98 times in 100.
 const count = 30
+
+// The estimate is exact for one error. For many, it's within this factor about 98 times in 100.
+pub const margin = 2.0
 
 pub type WorstCase { samples: [F64; count] }
 
