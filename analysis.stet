@@ -123,10 +123,5 @@ pub fn Measurement.is_too_curved(self, tolerance: F64 = 0.2) -> Bool {
 pub fn Measurement.has_lost_digits(self) -> Bool {
   claim if @uncertainty == 0.0 { not result }
 
-  of_sources = @terms.sum(term => {
-    source: Source = term.source
-    term.sensitivity.abs() * roundoff.most_in([source.value])
-  })
-
-  @uncertainty > 0.0 and @roundoff.may_exceed(of_sources, @uncertainty)
+  @uncertainty > 0.0 and @roundoff.may_exceed(@terms, @uncertainty)
 }

@@ -57,14 +57,14 @@ pub fn line(name: Str, xs: [F64], ys: [F64]) -> Line fails Problem {
   }
 
   (x_error, y_error) = (roundoff.most_in(xs), roundoff.most_in(ys))
-  tilt = fit.most_tilt(x_error, y_error) + roundoff.most_in([fit.slope])
+  tilt = fit.most_tilt(x_error, y_error) + roundoff.most_for(fit.slope)
   Line {
     scatter: fit.scatter,
-    slope: of_source(slope, roundoff.of_estimate(slope.name, tilt, slope.value)),
-    level: of_source(level, roundoff.of_estimate(level.name, y_error, level.value)),
+    slope: of_source(slope, tilt),
+    level: of_source(level, y_error),
     mean_x: Measurement {
       ..exact(fit.mean_x.value),
-      roundoff: roundoff.of_estimate("{name} mean x", x_error),
+      roundoff: roundoff.of_statistic("{name} mean x", x_error),
     },
     x_remainder: fit.mean_x.remainder,
     y_remainder: fit.level.remainder,

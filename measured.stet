@@ -140,16 +140,17 @@ pub fn reading(
   }
 
   source = Source { name, value, uncertainty: uncertainty.abs(), degrees_of_freedom }
-  of_source(source, roundoff.of_reading(name, value))
+  of_source(source, roundoff.most_for(value).copysign(value))
 }
 
-// Returns the measurement that depends on this source alone.
-fn of_source(take source: Source, guesses: Roundoff) -> Measurement {
+// Returns the measurement that depends on this source alone. Rounding has moved its value by
+// `known_rounding`, and by up to `most_rounding` more.
+fn of_source(take source: Source, most_rounding: F64, known_rounding: F64 = 0.0) -> Measurement {
   Measurement {
     value: source.value,
     uncertainty: source.uncertainty,
     trials: trials.of_source(source.name, source.uncertainty),
-    roundoff: guesses,
+    roundoff: roundoff.of_source(source, most_rounding, known_rounding),
     terms: [Term { source: Frozen.of(source), sensitivity: 1.0 }],
   }
 }

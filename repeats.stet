@@ -24,8 +24,7 @@ pub fn repeats(name: Str, values: [F64]) -> Measurement fails Problem {
     degrees_of_freedom: F64(values.size - 1),
   }
 
-  error = roundoff.most_in(values)
-  of_source(source, roundoff.of_estimate(name, error, summary.mean.value, summary.mean.remainder))
+  of_source(source, roundoff.most_in(values), known_rounding: summary.mean.remainder)
 }
 
 // The reading that some repeats give, and the stray that was left out of it, if there was one.

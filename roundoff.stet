@@ -11,6 +11,7 @@
 import fnv
 import splitmix
 import ./floats { finite_or_zero, moved }
+import ./sources { Source, Term }
 import ./steps { Step }
 import ./worst_case { WorstCase }
 
@@ -20,11 +21,24 @@ pub type Roundoff {
   // Each guess is the true value minus the float. It's infinite, and stays so, once it has
   // overflowed or passed a pole.
   guesses: [F64; count],
-  // This leaves out the rounding of the sources' values, whose sensitivities give theirs exactly.
+  // The worst case of what can't be known, apart from each source's `own_rounding`.
   worst: WorstCase = worst_case.zero,
 }
 
 pub const zero = Roundoff { guesses: [0.0; count] }
+
+// Returns the most that rounding can have moved a number that was passed in. A 0 is taken as exact.
+pub fn most_for(value: F64) -> F64 {
+  if value == 0.0 { 0.0 } else { half_unit(value).abs() }
+}
+
+// Returns the most for any of these numbers. That's also the most for their mean, since they may
+// all have gone the same way.
+pub fn most_in(values: [F64]) -> F64 {
+  var largest = 0.0
+  for value in values { largest = max(largest, value.abs()) }
+  most_for(largest)
+}
 
 // A plain number is taken to be the same number wherever it's used.
 pub fn of_number(value: F64) -> Roundoff {
@@ -32,41 +46,40 @@ pub fn of_number(value: F64) -> Roundoff {
   unknown(half_unit(value), splitmix.mix(value.abs().bits()))
 }
 
-// Two readings may have been different numbers, even if they're the same float.
-pub fn of_reading(name: Str, value: F64) -> Roundoff {
-  if value == 0.0 { return zero }
-  Roundoff { guesses: guesses(half_unit(value), splitmix.mix(fnv.hash_64(name)) | outward) }
-}
-
-// Returns the rounding of a statistic, which is off by what's known and by up to `size` more.
-// `source_value` is its value if it's a source.
-pub fn of_estimate(name: Str, size: F64, source_value: F64 = 0.0, known: F64 = 0.0) -> Roundoff {
-  if not size.is_finite() { return Roundoff { guesses: [F64.infinity(); count] } }
-
-  seed = splitmix.mix(fnv.hash_64(name))
-  Roundoff {
-    guesses: guesses(size, seed | outward, known),
-    worst: worst_case.of_error(size - most_in([source_value]), seed),
-  }
-}
+// Returns the rounding of a statistic that isn't a source, and is off by up to `size`.
+pub fn of_statistic(name: Str, size: F64) -> Roundoff { unknown(size, seed_of(name)) }
 
 fn unknown(size: F64, seed: u64) -> Roundoff {
   Roundoff { guesses: guesses(size, seed | outward), worst: worst_case.of_error(size, seed) }
 }
 
-// Returns the most that rounding can have moved any of these numbers. That's also the most for
-// their mean, since they may all have gone the same way.
-pub fn most_in(values: [F64]) -> F64 {
-  var largest = 0.0
-  for value in values { largest = max(largest, value.abs()) }
-  if largest == 0.0 { 0.0 } else { half_unit(largest) }
+// Two things that have different names may have been different numbers, even if they're the same
+// float.
+fn seed_of(name: Str) -> u64 { splitmix.mix(fnv.hash_64(name)) }
+
+// The rounding of a source's value, which is the one kind whose worst case needn't be sampled. A
+// result lists its sensitivity to each source, and those give the total exactly. So `of_source`
+// keeps it out of the samples, and `may_exceed` counts it. Nothing else has to know.
+fn own_rounding(source: Source) -> F64 { most_for(source.value) }
+
+// Returns the rounding of a source that's off by what's known, and by up to `size` more. That
+// includes its own rounding, which for a plain reading is all of it. The sign of `size` says which
+// way is outward.
+pub fn of_source(source: Source, size: F64, known: F64) -> Roundoff {
+  if not size.is_finite() { return Roundoff { guesses: [F64.infinity(); count] } }
+
+  seed = seed_of(source.name)
+  Roundoff {
+    guesses: guesses(size, seed | outward, known),
+    worst: worst_case.of_error(size.abs() - own_rounding(source), seed),
+  }
 }
 
-// Says whether rounding may be more than the limit, given the most that the rounding of the
-// sources' values can add up to.
-pub fn Roundoff.may_exceed(self, of_sources: F64, limit: F64) -> Bool {
-  known = @guesses[count - 1]
-  @guesses.any(guess => guess.abs() > limit) or @worst.exceeds(limit - known.abs() - of_sources)
+// Says whether rounding may have moved a result that has these terms by more than the limit. That's
+// so if a guess passes it, or if what's known and the worst case of the rest do together.
+pub fn Roundoff.may_exceed(self, terms: [Term], limit: F64) -> Bool {
+  of_sources = terms.sum(term => term.sensitivity.abs() * own_rounding(term.source))
+  @guesses.any(guess => guess.abs() > limit) or @worst.exceeds(limit - @known().abs() - of_sources)
 }
 
 // Returns what the operands' rounding does to a step's result, plus the step's own.
@@ -137,6 +150,10 @@ const outward: u64 = 1
 // How much of each rounding a guess takes. Most take all of it. The last few take less, down to
 // none, since a formula may differ most in between, as a square does between -1 and 1.
 const reaches = List.filled_by(count, i => min(1.0, F64(count - 1 - i) / 8.0))
+
+// The last guess has a reach of 0, so it has taken none of the rounding that can't be known. It
+// holds just what is known, carried through every step since.
+fn Roundoff.known(self) -> F64 { @guesses[count - 1] }
 
 // Each bit of `signs` says whether one guess is above what's known or below it, by up to `size`.
 fn guesses(size: F64, signs: u64, known: F64 = 0.0) -> [F64; count] {

@@ -3,10 +3,7 @@ import ./operators { Operator }
 // Floats near 1 are this far apart.
 const gap = F64.epsilon()
 
-// The last guess has only the rounding that's known.
-fn known(operator: Operator, a: F64, b: F64) -> F64 {
-  of_step(Step(operator, a, b)).guesses[count - 1]
-}
+fn known(operator: Operator, a: F64, b: F64) -> F64 { of_step(Step(operator, a, b)).known() }
 
 test "what arithmetic loses is known, with its sign, whichever operand is larger" {
   (large, small) = (each(1.0, -1.0), each(gap, -gap) / 8.0)
