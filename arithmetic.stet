@@ -43,20 +43,20 @@ pub fn Measurement.minus(self, other: any Operand) -> Measurement fails Problem 
   claim if succeeds { result.joins_sources(self, other.measurement()) }
 
   subtrahend = other.measurement()
-  if @is_same_as(subtrahend) { return @canceled(subtrahend) }
+  if @equals_but_for_rounding(subtrahend) { return @canceled(subtrahend) }
   combine(:minus, self, subtrahend)
 }
 
-// Says whether the two are the same in all but their rounding.
-fn Measurement.is_same_as(self, other: Measurement) -> Bool {
+// Says whether the two are the same in all but their roundoff and their trials' slack.
+fn Measurement.equals_but_for_rounding(self, other: Measurement) -> Bool {
   @value == other.value
     and @uncertainty == other.uncertainty
     and @terms == other.terms
     and @trials.equals_but_for_slack(other.trials)
 }
 
-// Returns this minus one that's the same. That's zero even if a sensitivity is too small to compute
-// with, and in a trial where this has no value.
+// Returns this minus one that's equal but for rounding. That's zero even if a sensitivity is too
+// small to compute with, and in a trial where this has no value.
 fn Measurement.canceled(self, same: Measurement) -> Measurement {
   terms = @terms.map(term => Term { source: term.source, sensitivity: 0.0 })
   Measurement {

@@ -1,7 +1,7 @@
 // A result's degrees of freedom, by the Welch-Satterthwaite formula. Throughout, none means that
 // they're unlimited.
 
-import ./sources { Term }
+import ./sources { Term, line_name }
 
 // Says whether a source that contributes has limited degrees of freedom, and no more than these.
 pub spec fn has_source_within(terms: [Term], count: F64) -> Bool {
@@ -73,10 +73,6 @@ fn variances(terms: [Term]) -> List<Part> {
   }
 
   parts + lines.values()
-}
-
-fn line_name(source_name: Str) -> Str? {
-  source_name.strip_suffix(" level") else source_name.strip_suffix(" slope")
 }
 
 // Returns a term's shift as a fraction and a power of two. That keeps its digits however small it

@@ -51,9 +51,9 @@ pub fn Measurement.interval(self, coverage: F64 = 95.0) -> Interval fails Proble
 // Returns the printed value and half-width separately. The half-width is in `uncertainty`.
 pub fn Interval.rounded(self, digits: Digits = 2) -> Rounded {
   claim result.shows(@value, @half_width, digits)
-  claim rounding.decimals_in(result.value) == rounding.decimals_in(result.uncertainty)
+  claim printing.decimals_in(result.value) == printing.decimals_in(result.uncertainty)
 
-  rounding.round(@value, @half_width, digits)
+  printing.round(@value, @half_width, digits)
 }
 
 // Prints as "43.96 ± 0.10 (95%, k = 4.30)", with so many significant digits of half-width, and then

@@ -43,14 +43,14 @@ pub fn line(name: Str, xs: [F64], ys: [F64]) -> Line fails Problem {
   fit = statistics.fit(xs, ys) else fail :out_of_range
   degrees_of_freedom = F64(xs.size - 2)
   slope = Source {
-    name: "{name} slope",
+    name: sources.slope_name(name),
     value: fit.slope,
     uncertainty: fit.slope_uncertainty,
     degrees_of_freedom,
   }
 
   level = Source {
-    name: "{name} level",
+    name: sources.level_name(name),
     value: fit.level.value,
     uncertainty: fit.level_uncertainty,
     degrees_of_freedom,

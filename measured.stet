@@ -8,7 +8,7 @@ part analysis, arithmetic, functions, interval, line, propagation, repeats
 import ./freedom
 import ./grubbs
 import ./operators { Operator }
-import ./rounding
+import ./printing
 import ./roundoff { Roundoff }
 import ./slopes { Slope }
 import ./sources { Pair, Source, Term }
@@ -73,7 +73,8 @@ pub type Measurement {
 // Says whether this was worked out from the named reading.
 pub spec fn Measurement.has_source(self, name: Str) -> Bool { sources.has_name(@terms, name) }
 
-// Says whether this was worked out from the reading that has this name and just these numbers.
+// Says whether this was worked out from a reading that has this name, value and uncertainty,
+// whatever its degrees of freedom. `has_source_with` asks about those.
 pub spec fn Measurement.has_reading(self, name: Str, value: F64, uncertainty: F64) -> Bool {
   sources.has_reading(@terms, name, value, uncertainty)
 }
@@ -186,16 +187,16 @@ pub fn Measurement.sensitivity(self, name: Str) -> F64? {
   if term.source.name == name { term.sensitivity } else { none }
 }
 
-pub type Digits = rounding.Digits
-pub type Rounded = rounding.Rounded
+pub type Digits = printing.Digits
+pub type Rounded = printing.Rounded
 
 // Returns the printed value and uncertainty separately, as for the columns of a table. Unlike
 // `format`, it doesn't say whether the result can be trusted.
 pub fn Measurement.rounded(self, digits: Digits = 2) -> Rounded {
   claim result.shows(@value, @uncertainty, digits)
-  claim rounding.decimals_in(result.value) == rounding.decimals_in(result.uncertainty)
+  claim printing.decimals_in(result.value) == printing.decimals_in(result.uncertainty)
 
-  rounding.round(@value, @uncertainty, digits)
+  printing.round(@value, @uncertainty, digits)
 }
 
 // Prints as "9.812 ± 0.034", with so many significant digits of uncertainty, and the value rounded

@@ -31,6 +31,20 @@ pub proof fn a_source_is_just_its_name_and_numbers(a: Source, b: Source) {
 
 fn Source.numbers(self) -> (F64, F64, F64?) { (@value, @uncertainty, @degrees_of_freedom) }
 
+// A line's two sources are named after it, with these endings. That's all that marks them as a
+// pair, since a source can't show how it was made.
+const level_ending = " level"
+const slope_ending = " slope"
+
+pub fn level_name(line: Str) -> Text { "{line}{level_ending}" }
+
+pub fn slope_name(line: Str) -> Text { "{line}{slope_ending}" }
+
+// Returns the name of the line whose level or slope would have this name.
+pub fn line_name(source_name: Str) -> Str? {
+  source_name.strip_suffix(level_ending) else source_name.strip_suffix(slope_ending)
+}
+
 // How far a result moves for each unit that one source moves.
 pub data Term { source: Frozen<Source>, sensitivity: F64 }
 
@@ -49,6 +63,7 @@ pub spec fn has_reading(terms: [Term], name: Str, value: F64, uncertainty: F64) 
   any term in terms { term.source.is_reading(name, value, uncertainty) }
 }
 
+// This leaves out the degrees of freedom, so it takes `is_same_as` to identify a source.
 spec fn Source.is_reading(self, name: Str, value: F64, uncertainty: F64) -> Bool {
   @name == name and @value == value and @uncertainty == uncertainty
 }

@@ -1,9 +1,9 @@
-// Rounds a value and its uncertainty to one decimal place.
+// Prints a value and its uncertainty, rounded to the same decimal place.
 //
 // It works on a float's decimal digits, as integers. Scaling by a float power of ten would add
 // errors of its own, and overflow at the ends of the range.
 
-part proofs/rounding
+part proofs/printing
 
 // How many significant digits of an uncertainty to show. An F64 has at most 17.
 pub type Digits = Int where 1 <= it <= 17

@@ -1,6 +1,6 @@
-// Lemmas for the claims in rounding.stet.
+// Lemmas for the claims in printing.stet.
 
-part of rounding
+part of printing
 
 // Says whether the text is all digits, and they spell this number.
 spec fn is_numeral(text: [u8], number: Int) -> Bool {
