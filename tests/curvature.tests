@@ -1,6 +1,8 @@
 import measured { exact, mean, reading, readings }
 import sim
 import tasks
+import ./calculations { turned }
+import ./helpers { clock }
 import ./operations { Function, Operation }
 
 test "a gentle curve passes, and a sharp one is flagged" {
@@ -103,12 +105,7 @@ test "a long calculation's rounding neither raises a flag nor hides one" {
 
 test "a point that's turned a thousand times by one uncertain angle is flagged" {
   angle = reading("angle", 0.1, 0.001)
-  (c, s) = (angle.cos(), angle.sin())
-  var x = exact(1.0), y = exact(0.0)
-  for _ in 0..1000 {
-    (x, y) = (x.times(c).minus(y.times(s)), x.times(s).plus(y.times(c)))
-  }
-
+  (x, _) = turned((exact(1.0), exact(0.0)), angle.cos(), angle.sin(), 1000)
   expect "{x}" == "0.86 ± 0.51 (too curved to trust)"
 }
 
@@ -185,9 +182,9 @@ test "a tolerance that's negative or not finite is the caller's mistake" {
 test "a sharp curve stays flagged on top of a large number" {
   // An optical clock's frequency, with a shift that goes as the square of a magnetic field.
   shift = reading("field", 0.3, 0.4).pow(2)
-  frequency = shift.plus(429_228_004_229_873.0)
+  frequency = shift.plus(F64(clock))
   expect shift.is_too_curved()
-  expect frequency.is_too_curved() and frequency.minus(429_228_004_229_873.0).is_too_curved()
+  expect frequency.is_too_curved() and frequency.minus(F64(clock)).is_too_curved()
 }
 
 test "a sharp curve is flagged when it's added up in small steps" {

@@ -5,15 +5,16 @@ const names: List<Text> = ["d", "a", "ab", "c"]
 const values: [F64; 4] = [0.7, -1.3, 2.1, 0.4]
 const uncertainties: [F64; 4] = [0.01, 0.2, 0.003, 0.05]
 
-type Operation = plus | minus | times | divided_by | sin | atan
+// The operations and functions that the model knows.
+type Modeled = plus | minus | times | divided_by | sin | atan
 
 // Each step picks its operands from the readings and the earlier results.
-type Step { operation: Operation, left: u8, right: u8 }
+type Step { operation: Modeled, left: u8, right: u8 }
 type Steps = List<Step> where it.size <= 24
 
 type Model { value: F64, gradient: List<F64>, uses: List<Bool> }
 
-fn Model.next(self, operation: Operation, other: Model) -> Model {
+fn Model.next(self, operation: Modeled, other: Model) -> Model {
   (a, b) = (@value, other.value)
   (value, by_a, by_b) = match operation {
     :plus => (a + b, 1.0, 1.0)
@@ -41,7 +42,7 @@ fn Model.covariance(self, other: Model) -> F64 {
   total
 }
 
-fn apply(operation: Operation, a: Measurement, b: Measurement) -> Measurement {
+fn apply(operation: Modeled, a: Measurement, b: Measurement) -> Measurement {
   match operation {
     :plus => a.plus(b)
     :minus => a.minus(b)

@@ -1,14 +1,11 @@
 // A warning that came with ordinary readings would be ignored, so these must never get one.
 import measured { Measurement, exact, mean, reading, readings }
+import ./calculations { turned }
 import ./operations { Function, Operation }
 
 test "a point that's turned a thousand times keeps its digits" {
-  (c, s) = (F64(0.1).cos(), F64(0.1).sin())
-  var x = reading("x", 1.0, 0.01), y = reading("y", 0.0, 0.01)
-  for _ in 0..1000 {
-    (x, y) = (x.times(c).minus(y.times(s)), x.times(s).plus(y.times(c)))
-  }
-
+  point = (reading("x", 1.0, 0.01), reading("y", 0.0, 0.01))
+  (x, y) = turned(point, F64(0.1).cos(), F64(0.1).sin(), 1000)
   expect "{x}" == "0.862 ± 0.010" and "{y}" == "-0.506 ± 0.010"
 }
 

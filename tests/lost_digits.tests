@@ -1,7 +1,7 @@
 import measured { Measurement, exact, reading }
+import ./helpers { clock }
 
 const light_speed = 299_792_458
-const clock = 429_228_004_229_873  // An optical clock's frequency. Floats are 0.0625 apart there.
 
 fn lorentz_factor(speed: Measurement) -> Measurement {
   exact(1.0).divided_by(exact(1.0).minus(speed.divided_by(light_speed).pow(2)).sqrt())

@@ -1,13 +1,8 @@
 // Many roundings don't average out if they're in step with a formula's signs.
 import measured { Measurement, exact, line, mean, reading, readings, repeats, sum }
 import random
-
-// Returns the mean width of pulses that last 0.1 s and come once a second.
-fn mean_width(count: Size, origin: F64, start: Str = "start", end: Str = "end") -> Measurement {
-  starts = readings(start, List.filled_by(count, i => origin + F64(i)), 1e-6)
-  ends = readings(end, List.filled_by(count, i => origin + 0.1 + F64(i)), 1e-6)
-  mean(List.filled_by(count, i => ends[i].minus(starts[i])))
-}
+import ./calculations { mean_width }
+import ./helpers { far, warns_at }
 
 test "the mean of many differences of timestamps has lost digits, whatever they're named" {
   set_time_limit(120s)
@@ -22,8 +17,6 @@ test "that of a few hasn't, and nor has that of times near zero" {
   expect "{mean_width(10, 1.8e9)}" == "0.09999990 ± 0.00000045"
   expect "{mean_width(10_000, 0.0)}" == "0.100000000 ± 0.000000014"
 }
-
-const far = 1_000_000_000_000_000  // Floats are 0.125 apart here.
 
 // Each way for a rounding that can't be known to get into a formula. If it isn't a source's, their
 // total is only estimated, so the warning has to come when it's twice the uncertainty.
@@ -55,10 +48,6 @@ fn Entry.rounded(self, whole: Int, fraction: F64) -> Measurement {
   }
 
   entered.minus(far)
-}
-
-fn warns_at(m: Measurement, uncertainty: F64) -> Bool {
-  m.plus(reading("probe", 0.0, uncertainty)).has_lost_digits()
 }
 
 test "roundings that are in step with drawn weights get the warning, however they came in" {

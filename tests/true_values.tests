@@ -5,14 +5,8 @@ import big { Integer }
 import math { pi }
 import measured { Measurement, exact, mean, reading, readings }
 import random
+import ./helpers { clock, warns_of }
 import ./operations { Function, Operation }
-
-// Says whether a value that's off by this much would print with the warning, if it were given an
-// uncertainty that's a little smaller.
-fn warns_of(m: Measurement, error: F64) -> Bool {
-  probed = m.plus(reading("probe", 0.0, 0.9 * error.abs()))
-  probed.uncertainty >= error.abs() or "{probed}".ends_with(" (digits lost to rounding)")
-}
 
 // A measurement, with its formula's true value in units of 2^-800.
 type Checked { measurement: Measurement, truth: Integer }
@@ -129,8 +123,6 @@ test "rounding grows with a result that's used twice" {
   for _ in 0..60 { total = total.then(:plus, total) }
   expect total.is_honest()
 }
-
-const clock = 429_228_004_229_873
 
 // Returns a number that has been rounded to the nearest 0.0625 on the way.
 fn coarse(x: F64) -> Measurement { exact(x).plus(clock).minus(clock) }
