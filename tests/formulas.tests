@@ -101,57 +101,3 @@ test "any formula agrees with the model" (steps: Steps) {
     models.push(model)
   }
 }
-
-// A number of up to five digits, at a scale from 1e-9 to 1e9.
-type Scale = Int where -9 <= it <= 9
-type Number { digits: i16, scale: Scale }
-
-fn Number.float(self, stretch: Int) -> F64 { F64.from_decimal(@digits, @scale * stretch) }
-
-type LinearStep =
-  | read(Number, Number)
-  | plus(u8, u8)
-  | minus(u8, u8)
-  | offset(u8, Number)
-  | scale(u8, Number)
-  | third(u8)
-
-type LinearSteps = List<LinearStep> where it.size <= 20
-
-fn pick(results: [Measurement], choice: u8) -> Measurement { results[Int(choice) % results.size] }
-
-// Takes a step, whose numbers have their exponents multiplied by `stretch`.
-fn LinearStep.apply(self, results: [Measurement], stretch: Int) -> Measurement {
-  match self {
-    :read(value, uncertainty) =>
-      reading("x{results.size}", value.float(stretch), uncertainty.float(stretch).abs())
-    :plus(a, b) => pick(results, a).plus(pick(results, b))
-    :minus(a, b) => pick(results, a).minus(pick(results, b))
-    :offset(a, number) => pick(results, a).plus(number.float(stretch))
-    :scale(a, number) => pick(results, a).times(number.float(stretch))
-    :third(a) => pick(results, a).divided_by(3)
-  }
-}
-
-test "a linear formula is never flagged" (steps: LinearSteps) {
-  var results: List<Measurement> = [reading("first", 0.1, 0.3)]
-  for step in steps {
-    result = step.apply(results, 1)
-    expect result.linearity_error() == 0.0 and not result.is_too_curved()
-    results.push(result)
-  }
-}
-
-test "nor is it flagged at scales from 1e-297 to 1e297" (steps: LinearSteps) {
-  var results: List<Measurement> = [reading("first", 0.1, 0.3)]
-  for step in steps {
-    result = step.apply(results, 33) catch :out_of_range { continue }
-
-    // The rule's one exception is for readings that could take a result past the largest float.
-    reach = result.value.abs() + 2.5 * result.breakdown().sum(part => part.uncertainty)
-    if reach > F64.max_value() { continue }
-
-    expect result.linearity_error() == 0.0 and not result.is_too_curved()
-    results.push(result)
-  }
-}

@@ -1,4 +1,6 @@
+// Degrees of freedom, and which sources count as one in them.
 import measured { Measurement, exact, line, reading, sum }
+import ./calibrations { absorbances, concentrations, dye, sample, thermometer }
 import ./helpers { is_close }
 
 test "a reading's degrees of freedom are any finite number from 1 up" {
@@ -100,6 +102,60 @@ test "rounding never leaves fewer than the fewest" {
   (own, faint) = (F64(each(1..=60)), each(1e-7, 1e-8, 1.3e-8, 1e-9))
   total = reading("a", 0.0, 0.7, own).plus(reading("b", 0.0, faint, own))
   expect total.degrees_of_freedom() is some(count) and own <= count <= own * (1.0 + 1e-12)
+}
+
+test "a line's two sources count as one in a result's degrees of freedom" {
+  correction = thermometer().y_at(30)
+  expect correction.degrees_of_freedom() == 9.0
+  expect "{correction.interval()}" == "-0.1494 ± 0.0094 (95%, k = 2.26)"
+
+  concentration = dye().x_at(sample())
+  expect concentration.degrees_of_freedom() is some(count) and count.is_near(4.6315, 5e-5)
+  expect "{concentration.interval()}" == "5.11 ± 0.14 (95%, k = 2.63)"
+  expect concentration.plus(concentration).degrees_of_freedom()
+    == concentration.degrees_of_freedom()
+}
+
+test "they do so whatever comes between their names" {
+  between = reading("dye mass", 0.0, dye().y_at(7).uncertainty, 3)
+  expect dye().y_at(7).plus(between).degrees_of_freedom() is some(count) and is_close(count, 6.0)
+}
+
+test "two lines count as two, even with the same scatter" {
+  twin = line(each("dye 2", "dye level", ""), concentrations, absorbances)
+  expect dye().y_at(7).plus(twin.y_at(7)).degrees_of_freedom() == 6.0
+}
+
+test "two readings that are only named like a line's sources count as one" {
+  level = reading("dye level", 1.0, dye().slope().uncertainty, 3)
+  slope = each(reading("dye slope", 1.0, level.uncertainty, 3), dye().slope())
+  expect level.plus(slope).degrees_of_freedom() == 3.0
+}
+
+test "a reading with the name and numbers of a line's source is that source" {
+  (slope, y) = (dye().slope(), dye().y_at(7))
+  entered = reading("dye slope", slope.value, slope.uncertainty, 3)
+  expect "{slope.minus(entered)}" == "0 ± 0"
+  expect each(y.plus(entered), entered.plus(y)).degrees_of_freedom() == 3.0
+}
+
+test "a calibration that's entered again as readings gives the line's interval" {
+  level = reading("dye level", 0.404, 0.0032659863237108964, 3)
+  slope = reading("dye slope", 0.0985, 0.0011547005383792488, 3)
+  y = each(dye().y_at(7), level.plus(slope.times(3)), level.plus(dye().slope().times(3)))
+  expect y.degrees_of_freedom() == 3.0 and "{y.interval()}" == "0.700 ± 0.015 (95%, k = 3.18)"
+}
+
+test "a level and a slope count as one just if their names and degrees of freedom match" {
+  (name, own, expected, interval) = each(
+    ("dye slope", 3.0, 3.0, "0.700 ± 0.016 (95%, k = 3.18)"),
+    ("ink slope", 3.0, 5.9551, "0.700 ± 0.012 (95%, k = 2.45)"),
+    ("dye slope", 4.0, 6.9776, "0.700 ± 0.012 (95%, k = 2.37)"),
+  )
+
+  y = reading("dye level", 0.404, 0.0033, 3).plus(reading(name, 0.0985, 0.0012, own).times(3))
+  expect y.degrees_of_freedom() is some(count) and count.is_near(expected, 5e-5)
+  expect "{y.interval()}" == interval
 }
 
 // Some of these end as a line's sources do, and some sort between the two of another.

@@ -1,22 +1,7 @@
-import measured { Line, Measurement, line, reading, repeats, screened_repeats }
+import measured { Measurement, line, reading, repeats, screened_repeats }
 import random
+import ./calibrations { absorbances, concentrations, dye, sample, thermometer }
 import ./helpers { is_close }
-
-// This is example H.3 of the Guide to the Expression of Uncertainty in Measurement.
-fn thermometer() -> Line {
-  line(
-    "cal",
-    [21.521, 22.012, 22.512, 23.003, 23.507, 23.999, 24.513, 25.002, 25.503, 26.010, 26.511],
-    [-0.171, -0.169, -0.166, -0.159, -0.164, -0.165, -0.156, -0.157, -0.159, -0.161, -0.160],
-  )
-}
-
-const concentrations: List<F64> = [0.0, 2.0, 4.0, 6.0, 8.0]
-const absorbances: List<F64> = [0.012, 0.205, 0.398, 0.611, 0.794]
-
-fn dye() -> Line { line("dye", concentrations, absorbances) }
-
-fn sample() -> Measurement { repeats("sample", [0.512, 0.520, 0.507]) }
 
 fn shares(m: Measurement) -> Text {
   m.breakdown().map(part => "{part.name} {part.share.to_fixed(3)}").join(", ")
@@ -56,60 +41,6 @@ test "a screened sample is read off a line without its stray" {
   screened = screened_repeats("sample", [0.512, 0.520, 0.507, 0.915])
   expect screened.left_out == 0.915
   expect "{dye().x_at(screened.reading).interval()}" == "5.11 ± 0.14 (95%, k = 2.63)"
-}
-
-test "a line's two sources count as one in a result's degrees of freedom" {
-  correction = thermometer().y_at(30)
-  expect correction.degrees_of_freedom() == 9.0
-  expect "{correction.interval()}" == "-0.1494 ± 0.0094 (95%, k = 2.26)"
-
-  concentration = dye().x_at(sample())
-  expect concentration.degrees_of_freedom() is some(count) and count.is_near(4.6315, 5e-5)
-  expect "{concentration.interval()}" == "5.11 ± 0.14 (95%, k = 2.63)"
-  expect concentration.plus(concentration).degrees_of_freedom()
-    == concentration.degrees_of_freedom()
-}
-
-test "they do so whatever comes between their names" {
-  between = reading("dye mass", 0.0, dye().y_at(7).uncertainty, 3)
-  expect dye().y_at(7).plus(between).degrees_of_freedom() is some(count) and is_close(count, 6.0)
-}
-
-test "two lines count as two, even with the same scatter" {
-  twin = line(each("dye 2", "dye level", ""), concentrations, absorbances)
-  expect dye().y_at(7).plus(twin.y_at(7)).degrees_of_freedom() == 6.0
-}
-
-test "two readings that are only named like a line's sources count as one" {
-  level = reading("dye level", 1.0, dye().slope().uncertainty, 3)
-  slope = each(reading("dye slope", 1.0, level.uncertainty, 3), dye().slope())
-  expect level.plus(slope).degrees_of_freedom() == 3.0
-}
-
-test "a reading with the name and numbers of a line's source is that source" {
-  (slope, y) = (dye().slope(), dye().y_at(7))
-  entered = reading("dye slope", slope.value, slope.uncertainty, 3)
-  expect "{slope.minus(entered)}" == "0 ± 0"
-  expect each(y.plus(entered), entered.plus(y)).degrees_of_freedom() == 3.0
-}
-
-test "a calibration that's entered again as readings gives the line's interval" {
-  level = reading("dye level", 0.404, 0.0032659863237108964, 3)
-  slope = reading("dye slope", 0.0985, 0.0011547005383792488, 3)
-  y = each(dye().y_at(7), level.plus(slope.times(3)), level.plus(dye().slope().times(3)))
-  expect y.degrees_of_freedom() == 3.0 and "{y.interval()}" == "0.700 ± 0.015 (95%, k = 3.18)"
-}
-
-test "a level and a slope count as one just if their names and degrees of freedom match" {
-  (name, own, expected, interval) = each(
-    ("dye slope", 3.0, 3.0, "0.700 ± 0.016 (95%, k = 3.18)"),
-    ("ink slope", 3.0, 5.9551, "0.700 ± 0.012 (95%, k = 2.45)"),
-    ("dye slope", 4.0, 6.9776, "0.700 ± 0.012 (95%, k = 2.37)"),
-  )
-
-  y = reading("dye level", 0.404, 0.0033, 3).plus(reading(name, 0.0985, 0.0012, own).times(3))
-  expect y.degrees_of_freedom() is some(count) and count.is_near(expected, 5e-5)
-  expect "{y.interval()}" == interval
 }
 
 test "the line's errors cancel on the way there and back" {
@@ -208,10 +139,6 @@ test "a flat line has a y everywhere, and no x" {
 
   ys = each([0.1, 0.1, 0.1], [0.1, 0.3, 0.1])
   expect line("flat", [1.0, 2.0, 3.0], ys).x_at(each(0.1, 5.0)) fails :division_by_zero
-}
-
-test "the x of a line that may be flat is too curved" {
-  expect line("a", [1.0, 2.0, 3.0], [1.0, 3.0, 1.5]).x_at(4).is_too_curved()
 }
 
 test "points that make no line are refused" {

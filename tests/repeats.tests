@@ -103,24 +103,6 @@ test "repeats may span the whole range of floats" {
   expect repeats("x", [1e308, 3e-300, -1e308]).value == 3e-300 / 3.0
 }
 
-test "repeats that are finer than their floats have lost digits" {
-  x = repeats("x", List.filled(9, 1e15) + [1_000_000_000_000_000.125])
-  expect x.has_lost_digits() and is_close(x.uncertainty, 0.0125)
-  expect "{x.interval()}".ends_with("(95%, k = 2.26) (digits lost to rounding)")
-}
-
-test "the rounding of their mean adds to that of the repeats" {
-  // Both may be 0.0625 too low, and the mean is rounded down by as much again.
-  x = repeats("x", [1e15, 1_000_000_000_000_000.125])
-  expect x.has_lost_digits()
-  expect not repeats("x", [1e15, 1_000_000_000_000_000.25]).has_lost_digits()
-}
-
-test "repeated timestamps keep their digits" {
-  x = repeats("x", List.filled_by(1000, i => 1.8e9 + 0.001 * F64(i % 7)))
-  expect "{x}" == "1800000000.002997 ± 0.000063"
-}
-
 test "too few repeats are refused, and so is a bad number" {
   expect repeats("x", []) fails :too_few_repeats
   expect repeats("x", [1.0]) fails :too_few_repeats

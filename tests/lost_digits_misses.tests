@@ -1,11 +1,11 @@
 // Wherever rounding has moved a value by more than its uncertainty, it has to print with a warning.
-// The true values come from whole numbers of any length, or from calculus, and never from floats
-// that would round in the same way.
+// The true values come from whole numbers of any length, from calculus or from the same data near
+// zero, and never from floats that would round in the same way.
 import big { Integer }
 import math { pi }
-import measured { Measurement, exact, mean, reading, readings }
+import measured { Measurement, exact, line, mean, reading, readings, repeats, sum }
 import random
-import ./helpers { clock, warns_of }
+import ./helpers { clock, far, warns_at, warns_of }
 import ./operations { Function, Operation }
 
 // A measurement, with its formula's true value in units of 2^-800.
@@ -218,4 +218,91 @@ test "nor is a value that has underflowed, when it's scaled back up" {
   expect warns_of(exact(1e-200).times(1e-130).times(1e300), 1e-30)
   expect warns_of(exact(-800.0).exp().times(1e300), 3.6e-48)
   expect warns_of(exact(7e-324).times(1e300), 2e-24)
+}
+
+// Says whether the result, less an offset, is as near the truth as it says, or else has the
+// warning. The truth comes from the same data near zero, where floats hold all but the last of
+// their digits.
+fn is_honest(m: Measurement, offset: F64, truth: F64) -> Bool {
+  error = m.value - offset - truth
+  error.abs() <= 1e-9 or warns_of(m, error)
+}
+
+test "drawn repeats warn of whatever rounding has done to their mean" {
+  var rng = random.new(1)
+  for _ in 0..2000 {
+    (center, width) = (rng.float(), F64(10).powi(rng.between(-3, 1)))
+    near = List.filled_by(rng.between(2, 40), _ => center + width * rng.float())
+    expect is_honest(repeats("x", near.map(x => x + F64(far))), F64(far), repeats("x", near).value)
+  }
+}
+
+test "so do drawn lines, whichever of their numbers are far from zero" {
+  (x_offset, y_offset) = each((far, 0), (0, far), (far, -far))
+  var rng = random.new(1)
+  for _ in 0..1000 {
+    // Steps that are nearly whole gaps round in step with x, which tilts the line with no scatter.
+    step = 0.125 * F64(rng.between(1, 9)) + 0.03 * (rng.float() - 0.5)
+    (start, slope, noise) = (rng.float(), F64(rng.between(1, 4)), F64(10).powi(rng.between(-6, 0)))
+    xs = List.filled_by(rng.between(3, 9), i => start + step * F64(i))
+    ys = xs.map(x => slope * x + noise * rng.normal())
+
+    truth = line("a", xs, ys)
+    rounded = line("a", xs.map(x => x + F64(x_offset)), ys.map(y => y + F64(y_offset)))
+    expect is_honest(rounded.slope(), 0.0, truth.slope().value)
+    for at in [1, -50] {
+      y = rounded.y_at(at + x_offset)
+      x = rounded.x_at(at + y_offset)
+      expect is_honest(y, F64(y_offset), truth.y_at(at).value)
+      expect is_honest(x, F64(x_offset), truth.x_at(at).value)
+    }
+  }
+}
+
+// Each way for a rounding that can't be known to get into a formula. Many of them don't average out
+// if they're in step with its signs. If they aren't sources', their total is only estimated, so the
+// warning has to come when it's twice the uncertainty.
+table Entry | margin: F64 {
+  reading   | 1.01
+  repeats   | 1.01
+  line_ys   | 1.01
+  line_xs   | 2.0
+  slope     | 2.0
+  plain     | 2.0
+  function  | 2.0
+}
+
+// Returns a whole number plus a fraction, which has been rounded to the nearest 0.125 on its way
+// in.
+fn Entry.rounded(self, whole: Int, fraction: F64) -> Measurement {
+  (name, x, steps) = ("x{whole}", F64(far + whole) + fraction, [-8.0, 0.0, 8.0])
+  entered = match self {
+    :reading => reading(name, x, 0.0)
+    :repeats => repeats(name, [x, x])
+    :line_ys => line(name, steps, [x, x, x]).y_at(0)
+    :line_xs => line(name, steps.map(step => x + step), steps).x_at(0)
+    :slope => {
+      ys = [-fraction, 0.0, fraction].map(y => y + F64(far))
+      line(name, [-1.0, 0.0, 1.0], ys).slope().plus(far + whole)
+    }
+    :plain => exact(x)
+    :function => exact((2.0 * x * fraction).sqrt()).hypot(far + whole)
+  }
+
+  entered.minus(far)
+}
+
+test "roundings that are in step with drawn weights get the warning, however they came in" {
+  (entry, count) = (each(Entry.all), each(3, 30, 300, 2000))
+  var rng = random.new(count), error = 0.0
+  total = sum(List.filled_by(count, i => {
+    // Each number is rounded by 0.05, in the direction that lowers the total.
+    weight = rng.normal()
+    error += 0.05 * weight.abs()
+    entry.rounded(i, if weight > 0.0 { 0.05 } else { 0.075 }).times(weight)
+  }))
+
+  expect warns_at(total, error / entry.margin) and not warns_at(total, 10.0 * error)
+  expect not warns_at(total.minus(total), 1e-30)
+  expect not warns_at(total.times(3).minus(total).minus(total.times(2)), 1e-6)
 }

@@ -1,6 +1,8 @@
-// A warning that came with ordinary readings would be ignored, so these must never get one.
-import measured { Measurement, exact, mean, reading, readings }
-import ./calculations { turned }
+// A warning of lost digits that came with ordinary readings would be ignored, so these must never
+// get one.
+import measured { Measurement, exact, line, mean, reading, readings, repeats }
+import random
+import ./calculations { mean_width, turned }
 import ./operations { Function, Operation }
 
 test "a point that's turned a thousand times keeps its digits" {
@@ -74,4 +76,33 @@ test "an exact number at the edge of a domain, or at a jump, spoils nothing" {
 
 test "nor does a slope that overflows" {
   expect not reading("x", 1e154, 1e150).pow(2.0).has_lost_digits()
+}
+
+test "that of a few hasn't, and nor has that of times near zero" {
+  expect "{mean_width(10, 1.8e9)}" == "0.09999990 ± 0.00000045"
+  expect "{mean_width(10_000, 0.0)}" == "0.100000000 ± 0.000000014"
+}
+
+test "a timestamp that ends one period and starts the next takes its rounding with it" {
+  ticks = readings("tick", List.filled_by(1001, i => 1.8e9 + 0.1 * F64(i)), 1e-6)
+  period = mean(List.filled_by(1000, i => ticks[i + 1].minus(ticks[i])))
+  expect "{period}" == "0.1000000000 ± 0.0000000014"
+}
+
+test "ordinary points keep their digits, as do timestamps in seconds or milliseconds" {
+  (start, step) = each((0.0, 0.1), (1.8e9, 0.1), (1.8e12, 1000.0))
+  var rng = random.new(1)
+  times = List.filled_by(each(5, 1000), i => start + step * F64(i))
+  volts = List.filled_by(times.size, i => 0.5 * F64(i) + 0.001 * rng.normal())
+
+  for (xs, ys) in [(times, volts), (volts, times)] {
+    fitted = line("a", xs, ys)
+    results = [fitted.slope(), fitted.y_at(xs[2]), fitted.x_at(ys[2]), fitted.y_at(0)]
+    expect results.all(m => not m.has_lost_digits())
+  }
+}
+
+test "repeated timestamps keep their digits" {
+  x = repeats("x", List.filled_by(1000, i => 1.8e9 + 0.001 * F64(i % 7)))
+  expect "{x}" == "1800000000.002997 ± 0.000063"
 }

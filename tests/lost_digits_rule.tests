@@ -1,5 +1,7 @@
-import measured { Measurement, exact, reading }
-import ./helpers { clock }
+// Worked examples of when the warning of lost digits comes and goes, and of how it's printed.
+import measured { Measurement, exact, line, mean, reading, repeats }
+import ./calculations { mean_width }
+import ./helpers { clock, far, is_close }
 
 const light_speed = 299_792_458
 
@@ -84,4 +86,55 @@ test "the warning comes after the one for a curve, with any number of digits" {
   digits = each(1..=17)
   expect both.format(digits)
     == "{both.rounded(digits)} (too curved to trust) (digits lost to rounding)"
+}
+
+test "the mean of many differences of timestamps has lost digits, whatever they're named" {
+  set_time_limit(120s)
+  (start, end) = each(("start", "end"), ("a", "b"), ("rise", "fall"))
+  expect "{mean_width(10_000, 1.8e9, start, end)}"
+    == "0.099999905 ± 0.000000014 (digits lost to rounding)"
+  expect "{mean_width(1000, 1.8e9, start, end)}"
+    == "0.099999905 ± 0.000000045 (digits lost to rounding)"
+}
+
+test "timestamps that are plain numbers lose the same digits as readings do" {
+  count = each(10, 1000, 10_000)
+  width = mean(List.filled_by(count, i => {
+    reading("jitter {i}", 0.0, 1.4e-6).plus(exact(1.8e9 + 0.1 + F64(i)).minus(1.8e9 + F64(i)))
+  }))
+
+  expect width.has_lost_digits() == (count > 10)
+}
+
+test "repeats that are finer than their floats have lost digits" {
+  x = repeats("x", List.filled(9, 1e15) + [1_000_000_000_000_000.125])
+  expect x.has_lost_digits() and is_close(x.uncertainty, 0.0125)
+  expect "{x.interval()}".ends_with("(95%, k = 2.26) (digits lost to rounding)")
+}
+
+test "the rounding of their mean adds to that of the repeats" {
+  // Both may be 0.0625 too low, and the mean is rounded down by as much again.
+  x = repeats("x", [1e15, 1_000_000_000_000_000.125])
+  expect x.has_lost_digits()
+  expect not repeats("x", [1e15, 1_000_000_000_000_000.25]).has_lost_digits()
+}
+
+test "xs that have all been rounded one way move a line, and leave its slope alone" {
+  // The xs are each 0.03 more than their floats, so the y here should be 999.97.
+  xs = [0.03, 1000.03, 2000.03].map(x => x + F64(far))
+  fitted = line("a", xs, [0.001, 999.998, 2000.001])
+  expect "{fitted.y_at(far + 1000)}" == "1000.0000 ± 0.0014 (digits lost to rounding)"
+}
+
+test "the slope of xs that may truly be equal could be anything" {
+  slope = line("a", [0.0, 0.0, 0.125].map(x => x + F64(far)), [1.0, 1.001, 2.0]).slope()
+  fine = reading("fine", 0.0, 1e-30)
+  expect slope.plus(reading("coarse", 0.0, 1e300)).has_lost_digits()
+  expect not slope.minus(slope).plus(fine).has_lost_digits()
+}
+
+test "a scatter that's only rounding has lost digits" {
+  expect line("a", [1.0, 2.0, 3.0], [0.1, 0.2, 0.3]).y_at(2).has_lost_digits()
+  expect "{line("a", [2.0, 4.0, 6.0], [0.206, 0.403, 0.600]).slope()}"
+    == "0.098500000000000000 ± 0.000000000000000012 (digits lost to rounding)"
 }
