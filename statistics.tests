@@ -16,7 +16,7 @@ test "no way of moving the points tilts a line by more than its most_tilt" (poin
   check_tilt(points.map(p => F64(p.x)), points.map(p => F64(p.y)), 0.5, 0.25)
 }
 
-test "that holds for a flat line, which only its residuals can tilt" {
+test "most_tilt holds for a flat line, which only its residuals can tilt" {
   check_tilt([1.0, 2.0, 3.0], [0.0, 9.0, 0.0], 0.125, 0.0)
 }
 
@@ -32,7 +32,7 @@ test "the furthest number's distance is in deviations of all the numbers" {
   expect ends_with_furthest([43.97, 43.91, 43.99, 43.95, fifth], deviations)
 }
 
-test "so it is among a thousand others" {
+test "the furthest of 1,001 numbers is measured in deviations of them all" {
   others = List.filled(500, 9.0) + List.filled(500, 11.0)
   expect ends_with_furthest(others + [14.0], 3.964) and ends_with_furthest(others + [14.2], 4.159)
 }
@@ -51,7 +51,7 @@ test "the furthest may be so by far less than a float of the mean would show" {
   expect ends_with_furthest([-1e308, -5e-324, 1e308], 1.0)
 }
 
-test "its distance and the deviation needn't fit in a float" {
+test "the furthest number's distance and the deviation needn't fit in a float" {
   size = each(F64.max_value(), 5e-324)
   expect ends_with_furthest([size, size, -size], 1.155)
 }

@@ -61,7 +61,7 @@ test "the factor for a tail is the factor for the coverage that it leaves" {
   }
 }
 
-test "it matches the closed forms, however small the tail" {
+test "the factor for a tail matches the closed forms, however small the tail" {
   var p = 0.04
   while p >= 1e-20 {
     expect is_right(tail_factor(p, 1.0), 1.0 / (p * pi / 2.0).tan())

@@ -56,7 +56,7 @@ test "a function's linearity error is how far it strays in the trials" {
   }
 }
 
-test "so is that of an operation on two results that already curve" {
+test "an operation on two curved results has the linearity error that its trials show" {
   operation = each(Operation.all)
   uncertainty = each(1e-4, 0.02, 0.5)
   (x, y) = (Tried("x", 1.3, uncertainty), Tried("y", 0.6, uncertainty))

@@ -6,7 +6,7 @@ test "one error's worst case is its size" (seed: u64) {
   expect of_error(-3.0, seed).is_within(1.0 + 1e-14, 3.0) and not of_error(0.0, seed).exceeds(0.0)
 }
 
-test "that of many is nearly always within a factor of 2 of their sum, whatever their signs" {
+test "the worst case of many errors is nearly always within a factor of 2 of their sizes' sum" {
   errors = each(2, 10, 300)
   var rng = random.new(1), near = 0
   for _ in 0..1000 {

@@ -16,7 +16,7 @@ test "a source appears once, however often it's used" {
   expect a.times(b).plus(a).times(a).plus(b).breakdown().map(part => part.name) == ["a", "b"]
 }
 
-test "ties are in order of name" {
+test "ties in a breakdown are in order of name" {
   total = reading("c", 1.0, 0.1).plus(reading("a", 1.0, 0.1)).minus(reading("b", 1.0, 0.1))
   expect total.breakdown().map(part => part.name) == ["a", "b", "c"]
 }

@@ -12,7 +12,7 @@ test "a ratio in which a reading cancels is a constant" {
   expect part.name == "k" and part.sensitivity == 0.0 and part.share == 0.0
 }
 
-test "so is a circumference over its diameter" {
+test "a circumference over its diameter is a constant" {
   d = reading("d", 18.7, 0.1)
   ratio = d.times(3.14159).divided_by(d)
   expect "{ratio}" == "3.14159 ± 0.00000"
@@ -20,7 +20,7 @@ test "so is a circumference over its diameter" {
   expect ratio.breakdown().map(part => (part.sensitivity, part.share)) == [(0.0, 0.0)]
 }
 
-test "a real remainder stays" {
+test "a real remainder of an error that nearly cancels stays" {
   k = reading("k", 6.53, 0.01)
   rest = k.times(1.000000000001).minus(k)
   expect "{rest}" == "(6.531 ± 0.010)e-12" and rest.correlation(k) == 1.0

@@ -43,7 +43,7 @@ test "a linear formula is never flagged" (steps: LinearSteps) {
   }
 }
 
-test "nor is it flagged at scales from 1e-297 to 1e297" (steps: LinearSteps) {
+test "a linear formula isn't flagged at scales from 1e-297 to 1e297" (steps: LinearSteps) {
   var results: List<Measurement> = [reading("first", 0.1, 0.3)]
   for step in steps {
     result = step.apply(results, 33) catch :out_of_range { continue }
@@ -94,12 +94,12 @@ test "rounding that's been dropped doesn't come back as a curve, however fine th
   }
 }
 
-test "nor does it when two functions come to the same floats" {
+test "dropped rounding doesn't come back as a curve when two functions come to the same floats" {
   x = reading("x", each(24.0, 26.0, 28.0), 0.5)
   expect not x.tanh().minus(x.sinh().divided_by(x.cosh())).is_too_curved()
 }
 
-test "nor does it when it adds up over many readings" {
+test "dropped rounding doesn't come back as a curve when it adds up over many readings" {
   ks = readings("k", List.filled(10_000, each(6.53, 1.7)), 0.01)
   expect mean(ks.map(k => k.times(4.81).divided_by(k.times(7.35)))).linearity_error() == 0.0
 }
@@ -161,7 +161,7 @@ test "an error as small as a float's rounding isn't taken for a curve" {
   }
 }
 
-test "nor is the coarse rounding of the smallest floats" {
+test "the coarse rounding of the smallest floats isn't taken for a curve" {
   x = reading("x", 1e-320, 1e-321)
   line = x.times(0.3).plus(x.divided_by(7)).minus(x.times(0.1))
   expect line.linearity_error() == 0.0 and line.times(1e300).linearity_error() == 0.0

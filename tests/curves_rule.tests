@@ -123,7 +123,7 @@ test "a curve that's added up after a thousand turns is flagged" {
   expect turned_and_stepped(step, 300, 10_000).is_too_curved()
 }
 
-test "a straight step that's added up in the same way isn't" {
+test "a straight step that's added up after a thousand turns isn't flagged" {
   x = turned_and_stepped(reading("step", 1.0, 0.00000001), 1000, 10_000)
   expect "{x}" == "5503834.39766 ± 0.00010" and x.linearity_error() == 0.0
 }

@@ -44,7 +44,7 @@ test "a function passes a faint curve on, in proportion to its slope" {
   }
 }
 
-test "so does an operation, from either side" {
+test "an operation passes a faint curve on from either side, in proportion to its slope" {
   operation = each(Operation.all)
   curve = square(each(sizes))
   (curved, probe, other) = (curve.plus(1.3), reading("probe", 1.3, 0.1), exact(0.6))

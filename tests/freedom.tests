@@ -9,7 +9,7 @@ test "a reading's degrees of freedom are any finite number from 1 up" {
   expect reading("a", 10.0, 0.3, count).degrees_of_freedom() == count
 }
 
-test "other degrees of freedom are refused" {
+test "degrees of freedom that are under 1 or not finite are refused" {
   too_few = each(0.5, F64(1).nextafter(0.0), 0.0, -3.0)
   expect reading("a", 10.0, 0.3, too_few) fails :too_few_degrees_of_freedom
   expect reading("a", 10.0, 0.3, each(F64.nan(), F64.infinity())) fails :not_finite
@@ -35,7 +35,7 @@ test "a result's degrees of freedom come from its sources', at any scale" {
   expect scaled.degrees_of_freedom() is some(count) and count.is_near(12.8351, 5e-5)
 }
 
-test "they're unlimited if no limited source contributes" {
+test "degrees of freedom are unlimited if no limited source contributes" {
   (limited, unlimited) = (reading("a", 10.0, 0.3, 4), reading("b", 5.0, 0.4))
   m = each(
     exact(1.0),
@@ -48,7 +48,7 @@ test "they're unlimited if no limited source contributes" {
   expect m.degrees_of_freedom() is none
 }
 
-test "they're unlimited just if they overflow" {
+test "with a limited source, degrees of freedom are unlimited just if they overflow" {
   unlimited = reading("b", 0.0, 1.0)
   expect reading("a", 0.0, 1e-77, 1).plus(unlimited).degrees_of_freedom() is some(count)
     and is_close(count, 1e308)
@@ -56,7 +56,7 @@ test "they're unlimited just if they overflow" {
   expect reading("a", 0.0, 1.0, 1e308).plus(unlimited).degrees_of_freedom() is none
 }
 
-test "a source that doesn't contribute doesn't count, however few it has" {
+test "a source that doesn't contribute doesn't count, however few degrees of freedom it has" {
   poor = reading("a", 1.0, 1e300, 1)
   expect poor.minus(poor).plus(reading("b", 1.0, 1e-300, 49)).degrees_of_freedom() == 49.0
 }
@@ -74,7 +74,7 @@ fn weighted_sum(inputs: [Input]) -> Measurement {
   }))
 }
 
-test "any weighted sum agrees with the plain formula" (inputs: Inputs) {
+test "any weighted sum's degrees of freedom agree with the plain formula" (inputs: Inputs) {
   var variance = 0.0, weight = 0.0
   for input in inputs {
     part = F64(input.uncertainty) / 7.0 * F64(input.weight)
@@ -90,14 +90,16 @@ test "any weighted sum agrees with the plain formula" (inputs: Inputs) {
   }
 }
 
-test "m plus m has as many as m, even where floats run out of digits" (inputs: Inputs) {
+test "m plus m has as many degrees of freedom as m, even where floats run out of digits" (
+  inputs: Inputs,
+) {
   for scale in [1.0, 0.1, 1e300, 1e-300, 1e-320, 5e-324] {
     m = weighted_sum(inputs).times(scale)
     expect m.plus(m).degrees_of_freedom() == m.degrees_of_freedom()
   }
 }
 
-test "rounding never leaves fewer than the fewest" {
+test "rounding never leaves a result fewer degrees of freedom than its sources' fewest" {
   // The second source adds less to the true number than rounding can take away.
   (own, faint) = (F64(each(1..=60)), each(1e-7, 1e-8, 1.3e-8, 1e-9))
   total = reading("a", 0.0, 0.7, own).plus(reading("b", 0.0, faint, own))
@@ -116,7 +118,7 @@ test "a line's two sources count as one in a result's degrees of freedom" {
     == concentration.degrees_of_freedom()
 }
 
-test "they do so whatever comes between their names" {
+test "a line's two sources count as one, whatever sorts between their names" {
   between = reading("dye mass", 0.0, dye().y_at(7).uncertainty, 3)
   expect dye().y_at(7).plus(between).degrees_of_freedom() is some(count) and is_close(count, 6.0)
 }

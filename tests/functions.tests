@@ -148,7 +148,7 @@ test "a power depends on its base and its exponent" {
   expect y.sensitivity("exponent") is some(slope) and is_close(slope, 5.545177444479562)
 }
 
-test "an exact power's slope" {
+test "a power with an exact exponent has the right slope" {
   (base, exponent, slope) = each(
     (-2.0, 3.0, 12.0),
     (-2.0, -2.0, 0.25),

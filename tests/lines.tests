@@ -43,28 +43,28 @@ test "a screened sample is read off a line without its stray" {
   expect "{dye().x_at(screened.reading).interval()}" == "5.11 ± 0.14 (95%, k = 2.63)"
 }
 
-test "the line's errors cancel on the way there and back" {
+test "a line's errors cancel on the way there and back" {
   x = reading("x", 11.0, 0.1)
   back = dye().x_at(dye().y_at(x))
   expect is_close(back.value, 11.0) and is_close(back.uncertainty, 0.1)
   expect shares(back).starts_with("x 1.000, ")
 }
 
-test "timestamps keep their accuracy" {
+test "a line through timestamps keeps its accuracy" {
   timed = line("dye", concentrations.map(x => x + 1_800_000_000.0), absorbances)
   expect "{timed.y_at(1_800_000_005)}" == "0.5025 ± 0.0035"
   expect "{timed.y_at(1_800_000_005.0)}" == "0.5025 ± 0.0035"
   expect "{timed.x_at(sample())}" == "1800000005.107 ± 0.052"
 }
 
-test "so do data whose mean falls between two floats" {
+test "a line keeps its accuracy if its data's mean falls between two floats" {
   (near, others) = ([1.0, 2.0, 4.0], [3.0, 5.0, 12.0])
   far = near.map(x => x + 4e15)
   expect is_close(line("a", far, others).y_at(far[0]).value, line("a", near, others).y_at(1).value)
   expect is_close(line("a", others, far).x_at(far[0]).value, line("a", others, near).x_at(1).value)
 }
 
-test "an answer that's far from zero is the nearest float" {
+test "a line's answer that's far from zero is the nearest float" {
   (near, others, at) = ([1.0, 2.0, 4.0], [3.0, 5.0, 12.0], each(0..20))
   far = near.map(x => x + 4e15)
   expect line("a", others, far).y_at(at).value == line("a", others, near).y_at(at).value + 4e15

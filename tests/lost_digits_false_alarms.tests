@@ -51,7 +51,7 @@ test "every function keeps the digits of a reading that has twelve" {
   }
 }
 
-test "so does every operation, with large and small numbers" {
+test "every operation keeps the digits of readings that have twelve, large or small" {
   operation = each(Operation.all)
   for size in [1e-100, 1.0, 1e100] {
     (x, y) = (reading("x", 1.3 * size, 1e-12 * size), reading("y", 0.6 * size, 1e-12 * size))
@@ -65,7 +65,7 @@ test "an Int that fits in a float has no rounding of its own" {
   expect not reading("x", 1e100, 1e85).pow(3).has_lost_digits()
 }
 
-test "an exact number at the edge of a domain, or at a jump, spoils nothing" {
+test "an exact number at the edge of a domain, or at a jump, loses no digits" {
   (zero, one, x) = (exact(0.0), exact(1.0), reading("x", -2.0, 1e-6))
   zeros = [zero, zero.negated(), x.times(0), zero.divided_by(x), zero.sin(), x.minus(x)]
   edges = [one.asin(), one.acos(), one.acosh(), x.pow(3.0), x.pow(2.0)]
@@ -74,11 +74,11 @@ test "an exact number at the edge of a domain, or at a jump, spoils nothing" {
   }
 }
 
-test "nor does a slope that overflows" {
+test "a slope that overflows loses no digits" {
   expect not reading("x", 1e154, 1e150).pow(2.0).has_lost_digits()
 }
 
-test "that of a few hasn't, and nor has that of times near zero" {
+test "the mean width of a few pulses keeps its digits, as does that of many near zero" {
   expect "{mean_width(10, 1.8e9)}" == "0.09999990 ± 0.00000045"
   expect "{mean_width(10_000, 0.0)}" == "0.100000000 ± 0.000000014"
 }

@@ -90,11 +90,11 @@ test "a drawn formula warns of whatever rounding has done to it" (seed: u64) {
   check_drawn_formula(seed)
 }
 
-test "so do those that once missed a pole and a flat point" {
+test "the drawn formulas that once missed a pole and a flat point warn of their rounding" {
   check_drawn_formula(each(1_877_954_171_711_206_467, 7_509_555_635_040_482_686))
 }
 
-test "so does a long calculation whose rounding keeps going one way" {
+test "a long calculation warns of rounding that keeps going one way" {
   (start, step, digits, exponent) = each(
     (1_000_000_000, Step.plus, 1, -1),
     (1_000_000_000, Step.minus, 3, -1),
@@ -111,7 +111,7 @@ test "so does a long calculation whose rounding keeps going one way" {
   expect total.is_honest()
 }
 
-test "so does the difference of two such calculations" {
+test "the difference of two long calculations warns of their rounding" {
   (up, down) = (Checked(1, -1), Checked(2, -1))
   var a = Checked(1_000_000_000, 0, "a"), b = Checked(1_000_000_000, 0, "b")
   for _ in 0..2000 { (a, b) = (a.then(:plus, up), b.then(:plus, down)) }
@@ -136,7 +136,7 @@ test "every function passes its operand's rounding on" {
   }
 }
 
-test "so does every operation, from either side" {
+test "every operation passes its operands' rounding on, from either side" {
   operation = each(Operation.all)
   for x in [0.03, 0.1, 0.99, 1.03, 7.4] {
     (left, right) = (operation.apply(coarse(x), exact(0.6)), exact(0.6))
@@ -164,7 +164,7 @@ test "rounding that lands on a flat point or a corner isn't forgotten" {
   expect warns_of(coarse(0.03).pow(2), 0.0009) and warns_of(coarse(0.03).times(coarse(0.02)), 6e-4)
 }
 
-test "nor is rounding that has moved a number off a flat point" {
+test "rounding that has moved a number off a flat point isn't forgotten" {
   // The sum is nearly half a gap too large, so a gap less would give nearly the same square.
   zero = exact(0.0313).plus(clock).minus(clock).minus(0.0313)
   expect warns_of(zero.pow(2), zero.value * zero.value)
@@ -193,7 +193,7 @@ test "two readings that are the same float may have been different numbers" {
   expect warns_of(a.minus(clock), 0.03) and warns_of(a.minus(429_228_004_229_873.0), 0.03)
 }
 
-test "they may also be the same number, whose rounding doesn't average out" {
+test "readings that are the same float may be one number, whose rounding doesn't average out" {
   series = readings("f", List.filled(400, 429_228_004_229_873.03), 0.0)
   expect warns_of(mean(series.map(f => f.minus(clock))), 0.03)
 }
@@ -214,7 +214,7 @@ test "rounding that has overflowed isn't forgotten where there's no slope" {
   expect warns_of(zero.sqrt(), 1e175) and warns_of(zero.abs().times(1e-300), 1e50)
 }
 
-test "nor is a value that has underflowed, when it's scaled back up" {
+test "a value that has underflowed isn't forgotten when it's scaled back up" {
   expect warns_of(exact(1e-200).times(1e-130).times(1e300), 1e-30)
   expect warns_of(exact(-800.0).exp().times(1e300), 3.6e-48)
   expect warns_of(exact(7e-324).times(1e300), 2e-24)
@@ -237,7 +237,7 @@ test "drawn repeats warn of whatever rounding has done to their mean" {
   }
 }
 
-test "so do drawn lines, whichever of their numbers are far from zero" {
+test "drawn lines warn of their rounding, whichever of their numbers are far from zero" {
   (x_offset, y_offset) = each((far, 0), (0, far), (far, -far))
   var rng = random.new(1)
   for _ in 0..1000 {

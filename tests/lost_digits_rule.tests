@@ -18,7 +18,7 @@ test "an energy that's left when large numbers cancel says that it has lost digi
   expect "{energy}" == "59.87 ± 0.10 (digits lost to rounding)" and energy.has_lost_digits()
 }
 
-test "a faster body keeps its digits, and so does a formula that doesn't cancel" {
+test "a fast body's energy keeps its digits, and so does a formula that doesn't cancel" {
   expect "{kinetic_energy(reading("v", 1_000_000.0, 1000.0))}" == "(5.000 ± 0.010)e11"
   expect "{reading("v", 10.0, 0.01).pow(2).divided_by(2)}" == "50.00 ± 0.10"
 }
@@ -28,7 +28,7 @@ test "a reading that a large number swallows has lost digits" {
   expect "{total}" == "429228004229873.00000 ± 0.00010 (digits lost to rounding)"
 }
 
-test "so has a single reading with more digits than a float holds" {
+test "a single reading with more digits than a float holds has lost digits" {
   frequency = reading("f", 429_228_004_229_873.03, 0.0001)
   expect "{frequency}" == "429228004229873.00000 ± 0.00010 (digits lost to rounding)"
 }
@@ -40,7 +40,7 @@ test "a reading has lost digits just if its uncertainty is under half the gap be
   expect not reading("f", value, 0.03125 * scale.abs()).has_lost_digits()
 }
 
-test "the warning stays when the large value is taken away again" {
+test "the warning of lost digits stays when a large value is added and taken away again" {
   total = reading("offset", 0.03, 0.0001).plus(clock)
   for offset in [total.minus(clock), total.minus(F64(clock))] {
     expect "{offset}" == "0.00000 ± 0.00010 (digits lost to rounding)"
@@ -50,7 +50,7 @@ test "the warning stays when the large value is taken away again" {
   expect reading("offset", 0.0625, 0.0001).plus(clock).minus(clock).has_lost_digits()
 }
 
-test "the warning goes when the rounding is small beside a later uncertainty" {
+test "the warning of lost digits goes when the rounding is small beside a later uncertainty" {
   factor = lorentz_factor(reading("v", 10.0, 0.01))
   expect factor.has_lost_digits()
   expect "{factor.times(reading("mass", 1000.0, 1.0))}" == "1000.0 ± 1.0"
@@ -79,7 +79,7 @@ test "a result with no uncertainty never has lost digits" {
   expect not reading("f", 429_228_004_229_873.03, 0.0).has_lost_digits()
 }
 
-test "the warning comes after the one for a curve, with any number of digits" {
+test "the warning of lost digits comes after the one for a curve, with any number of digits" {
   both = reading("field", 0.1, 0.04).pow(2).plus(clock)
   expect "{both}" == "429228004229873.0000 ± 0.0080 (too curved to trust) (digits lost to rounding)"
 
@@ -112,7 +112,7 @@ test "repeats that are finer than their floats have lost digits" {
   expect "{x.interval()}".ends_with("(95%, k = 2.26) (digits lost to rounding)")
 }
 
-test "the rounding of their mean adds to that of the repeats" {
+test "the rounding of a mean of repeats adds to that of the repeats themselves" {
   // Both may be 0.0625 too low, and the mean is rounded down by as much again.
   x = repeats("x", [1e15, 1_000_000_000_000_000.125])
   expect x.has_lost_digits()

@@ -69,7 +69,7 @@ test "a formula that's too curved says so" {
   expect "{reading("x", 0.0, 0.1).cos()}" == "1 ± 0 (too curved to trust)"
 }
 
-test "the warning comes with any number of digits, and only for a flagged formula" {
+test "the warning of a curve comes with any number of digits, and only for a flagged formula" {
   digits = each(1..=17)
   scale = each(1.0, 1e-20)
   sharp = reading("x", 1.0, 0.5).exp().times(scale)

@@ -18,7 +18,7 @@ test "the interval of three repeats is over four uncertainties wide on each side
   expect "{t.plus(t).interval()}" == "87.91 ± 0.21 (95%, k = 4.30)"
 }
 
-test "that interval covers the truth 95% of the time" {
+test "the interval of three repeats covers the truth 95% of the time" {
   var rng = random.new(1), covered = 0
   for _ in 0..4000 {
     interval = repeats("x", List.filled_by(3, _ => 10.0 + rng.normal())).interval()
@@ -29,7 +29,7 @@ test "that interval covers the truth 95% of the time" {
   expect 3759 <= covered <= 3841
 }
 
-test "a reading with unlimited degrees of freedom adds to theirs" {
+test "adding a reading with unlimited degrees of freedom raises those of repeats" {
   total = timing().plus(reading("watch", 0.0, 0.02))
   expect total.degrees_of_freedom() is some(count) and count.is_near(5.7278, 5e-5)
   expect "{total.interval()}" == "43.957 ± 0.077 (95%, k = 2.48)"

@@ -13,7 +13,7 @@ test "a mistyped repeat is left out" {
   expect "{t.reading.interval()}" == "43.955 ± 0.054 (95%, k = 3.18)"
 }
 
-test "the reading is that of the kept repeats, and clashes with that of them all" {
+test "a screened reading is that of the kept repeats, and clashes with that of them all" {
   t = screened_repeats("t", good + [44.97]).reading
   expect "{t.minus(repeats("t", good))}" == "0 ± 0"
   expect t.minus(repeats("t", good + [44.97])) fails :name_clash("t")
@@ -42,7 +42,7 @@ test "a second stray stays in" {
   expect gives(x, 50.0, "10.50 ± 0.50")
 }
 
-test "one of three may be left out" {
+test "one of three repeats may be left out" {
   x = screened_repeats("x", [10.0, 10.1, 20.0])
   expect gives(x, 20.0, "10.050 ± 0.050") and x.reading.degrees_of_freedom() == 1.0
 }
@@ -54,7 +54,7 @@ test "nothing is left out if the rest are all equal" {
   expect screened_repeats("x", [500.0, 0.0, -0.0, 0.0]).left_out is none
 }
 
-test "nor is a net weight, if the rest differ only by rounding" {
+test "a net weight isn't left out if the rest differ only by rounding" {
   weights = [65.1 - 60.1, 57.1 - 52.1, 55.3 - 50.3, 55.21 - 50.2]
   order = [each(0..4), each(0..4), each(0..4), each(0..4)]
   if Set.of(order).size < 4 { return }
@@ -63,7 +63,7 @@ test "nor is a net weight, if the rest differ only by rounding" {
   expect gives(screened_repeats("w", order.map(i => -weights[i])), none, "-5.0025 ± 0.0025")
 }
 
-test "the rest count as all equal up to 1e-11 of their size, and no further" {
+test "a stray's fellow repeats count as all equal up to 1e-11 of their size, and no further" {
   expect gives(screened_repeats("x", [5.0, 5.0, 5.00000000004, 5.01]), none, "5.0025 ± 0.0025")
 
   x = screened_repeats("x", [5.0, 5.0, 5.00000000006, 5.01])
@@ -79,7 +79,7 @@ test "a huge stray doesn't make the rest count as all equal" {
   expect gives(screened_repeats("t", good + [9.9e37]), 9.9e37, "43.955 ± 0.017")
 }
 
-test "the limit keeps rising beyond the coverage that an interval may have" {
+test "the limit for a stray keeps rising beyond the coverage that an interval may have" {
   others = List.filled(500, 9.0) + List.filled(500, 11.0)
   expect gives(screened_repeats("x", others + [14.0]), none, "10.004 ± 0.032")
 

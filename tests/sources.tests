@@ -48,7 +48,10 @@ test "readings that differ only in a fraction or a sign are different" {
   expect reading("a", 1.1, 0.1).minus(reading("a", each(1.2, -1.1), 0.1)) fails :name_clash("a")
 }
 
-test "so are readings that differ in any one bit of either number" (value: F64, uncertainty: F64) {
+test "readings clash if they differ in any one bit of either number" (
+  value: F64,
+  uncertainty: F64,
+) {
   a = reading("a", value, uncertainty.abs()) catch :not_finite { return }
   for bit in 0..64 {
     flipped = [a.value, a.uncertainty].map(x => F64.from_bits(x.bits() ^ (u64(1) << bit)))
