@@ -41,6 +41,12 @@ test "a nearby corner, pole, jump or edge is flagged" {
   expect x.sqrt().pow(0).is_too_curved()
 }
 
+test "with several sources, whether a jump at 2 uncertainties is flagged depends on their names" {
+  (first, second, is_flagged) = each(("a", "b", true), ("y1", "y2", false))
+  y = reading(first, 10.028, 0.01).minus(reading(second, 10.0, 0.01))
+  expect y.atan2(-100.0).is_too_curved() == is_flagged
+}
+
 test "gentle steps that add up to a sharp curve are flagged" {
   x = reading("x", 1.0, 0.01)
   var power = x

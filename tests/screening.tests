@@ -222,3 +222,15 @@ test "about one good set in twenty loses a repeat, which makes intervals too nar
   expect 159 <= dropped <= 241
   expect covered < covered_unscreened
 }
+
+test "on a coarse display, far more than one good set in twenty loses a repeat" {
+  (count, percent) = each((20, 29), (30, 56))
+  var rng = random.new(1), dropped = 0
+  for _ in 0..4000 {
+    steps = List.filled_by(count, _ => 500.0 + (0.3 * rng.normal()).round())
+    if screened_repeats("x", steps).left_out is not none { dropped += 1 }
+  }
+
+  // These are README.md's figures, give or take three standard deviations.
+  expect (dropped - 40 * percent).abs() <= 95
+}
