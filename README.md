@@ -1,10 +1,20 @@
 # measured
 
-Measured values that remember their independent sources of error, so that formulas propagate
-uncertainty correctly even when the same reading enters more than once. It's a Stet package, and
-needs no ports.
+This package tells you how far to trust an answer that you've worked out from instrument readings.
+You give each reading a standard uncertainty, which is the size of its typical error, and then use
+ordinary arithmetic and functions. Each result remembers which readings it came from, so its
+uncertainty is right even when the same reading enters a formula more than once.
 
-Add it to a program with `stet add PATH lab/measured`, where PATH is this folder.
+It's a Stet package, and needs no ports. Add it to a program with `stet add PATH lab/measured`,
+where PATH is this folder.
+
+Everyday use comes first on this page. After it come [what's proved](#whats-proved),
+[what's only tested](#whats-only-tested), and [the exact rules and their limits](#rules-and-limits).
+
+## Working out a result
+
+This program finds the moisture of a sample that was weighed wet and dry in the same dish. The
+comments show what it prints.
 
 ```stet
 import lab/measured { reading }
@@ -22,18 +32,45 @@ fn main() {
   for source in moisture.breakdown() {
     Console.print("{source.name} {source.share.to_fixed(2)}")  // dry 0.47, wet 0.33, tare 0.19
   }
-
-  Console.print("{reading("tilt", 0.0, 0.1).cos()}")  // 1 ± 0 (too curved to trust)
 }
 ```
 
+A result prints with two digits of uncertainty, and its value is rounded to the same place. Its
+breakdown ranks the readings by their shares of its variance, which shows what to measure better.
+
 **A reading's name is its identity.** Give each independent reading its own, or use `readings`,
 which numbers them. Two with the same name, value, uncertainty and degrees of freedom are one
-source, and if any of those numbers differs, combining them fails.
+source of error. If they have one name and any of those numbers differs, combining them fails.
 
 demo/main.stet is a longer example, which `stet build demo/main.stet -o tmp/demo` builds.
 
+## Calls
+
+| To | Use |
+|-|-|
+| Make a measurement | `reading(name, value, uncertainty, degrees_of_freedom = none)`, `readings(name, values, uncertainty)`, `repeats(name, values)`, `exact(value)` |
+| Leave out a stray repeat | `screened_repeats(name, values)`, which has `reading` and `left_out` |
+| Fit a line, and read it | `line(name, xs, ys)`, `l.scatter`, `l.slope()`, `l.y_at(x)`, `l.x_at(y)` |
+| Combine it with another, or with a plain number | `plus`, `minus`, `times`, `divided_by`, `pow`, `hypot`, `atan2` |
+| Apply a function | `negated`, `abs`, `sqrt`, `cbrt`, `exp`, `ln`, `log2`, `log10`, `sin`, `cos`, `tan`, `asin`, `acos`, `atan`, `sinh`, `cosh`, `tanh`, `asinh`, `acosh`, `atanh` |
+| Combine a list | `sum(items)`, `mean(items)` |
+| Read a result | `m.value`, `m.uncertainty`, `m.sensitivity(name)`, `m.degrees_of_freedom()` |
+| Rank its sources | `m.breakdown()` |
+| Compare two results' errors | `a.correlation(b)`, `a.covariance(b)` |
+| Check the linear approximation | `m.is_too_curved(tolerance = 0.2)`, `m.linearity_error()` |
+| Check the floats behind it | `m.has_lost_digits()` |
+| Print it | `"{m}"`, `m.format(digits = 2)`, or `m.rounded(digits = 2)` for the separate parts |
+| Get its interval | `m.interval(coverage = 95)`, which has `low`, `high`, `half_width` and `k`, and prints in the same three ways |
+
+Angles are in radians. A call that has no answer fails with a `Problem`, such as
+`:division_by_zero`, `:outside_domain("ln")` or `:no_slope("sqrt")`. A `tolerance` that's negative
+or not finite, or `digits` outside 1 to 17, is the caller's mistake, and panics.
+
 ## From repeats and a calibration line to an interval
+
+If you don't know a reading's uncertainty, the package can work it out from the scatter of your
+data. `repeats` makes one reading from several measurements of the same thing, and `line` fits a
+straight line to some points.
 
 ```stet
 import lab/measured { line, repeats }
@@ -56,37 +93,22 @@ fn main() {
 }
 ```
 
-**Repeats** make one reading. Its value is their mean, and its uncertainty is their sample standard
-deviation over √n, with n − 1 degrees of freedom. Equal repeats have no uncertainty, so **add the
-instrument's resolution** as a reading of its own. For a display that counts in steps of 0.01,
-that's `.plus(reading("resolution", 0.0, 0.01 / F64(12).sqrt()))`.
+An interval is the range that covers the true value with a chosen probability, which is 95% unless
+you ask for another. It's wider when there are few degrees of freedom, which means that the
+uncertainty is itself poorly known.
 
-**A line** is the ordinary least-squares one. Its `scatter` s is the root of the squared residuals'
-sum over n − 2. It has two independent sources, each with n − 2 degrees of freedom: "NAME level" is
-its height at the mean x, with uncertainty s / √n, and "NAME slope" has s / √Σ (x − mean x)². You
-may read it outside its points' range. A flat line's x fails as a division by zero.
-
-The order of repeats or points changes nothing, and data far from zero, such as timestamps, keep
-their accuracy. 100,000 of either take about a tenth of a second or less.
-
-**Degrees of freedom** say how well an uncertainty is itself known. A reading may be given any
-finite number from 1 up, and otherwise they're unlimited, which is reported as `none`. A result has
-u⁴ / Σ (uᵢ⁴ / νᵢ). They're unlimited if no limited source contributes, or if that overflows.
-
-In that sum, **"NAME level" and "NAME slope" count as one** just if they have the same NAME and the
-same limited degrees of freedom, however they were made. So you can restore a calibration by
-entering those two as readings. The rule can be wrong both ways:
-- Independent readings that happen to match it get too few degrees of freedom, and too wide an
-  interval.
-- A line's two that are entered under other names, or with different degrees of freedom, count as
-  two, and the interval can be too narrow.
-
-**An interval** reaches k uncertainties to each side, where k is Student's two-sided t at the
-result's degrees of freedom, or the normal factor if they're unlimited. Its coverage is a percentage
-from 50 to 99.99. It prints with the result's own warnings, and **the flag for a curve looks only
-2.4 uncertainties out, however wide the interval.**
+**Add the instrument's resolution to repeats and to lines,** as a reading of its own. For a display
+that counts in steps of 0.01, that's `.plus(reading("resolution", 0.0, 0.01 / F64(12).sqrt()))`. For
+a line, add it to the y that you get from `y_at`, or that you pass to `x_at`. Repeats and lines know
+only the scatter that they're given, and a coarse display can hide it:
+- The repeats 5, 5 and 5 have no uncertainty. With that resolution they print `5.0000 ± 0.0029`.
+- The points (2, 0.206), (4, 0.403) and (6, 0.600) happen to lie on a line, so its slope prints
+  `0.098500000000000000 ± 0.000000000000000012 (digits lost to rounding)`.
 
 ## Leaving out a stray repeat
+
+`screened_repeats` leaves out one repeat if it's too far from the others, as a mistyped one may be.
+Plain repeats and lines are never screened.
 
 ```stet
 import lab/measured { repeats, screened_repeats }
@@ -105,135 +127,54 @@ fn main() {
 }
 ```
 
-**Screened repeats** go through Grubbs's test. The suspect is the repeat that's furthest from the
-mean, or in a tie, the highest. Its G is that distance over the sample standard deviation, where
-both the mean and the deviation are those of all n. It's left out if G is more than
-(n − 1) / √n × √(t² / (n − 2 + t²)), where t is Student's two-sided factor for n − 2 degrees of
-freedom at a coverage of 100 − 5/n percent, however large n is. Above, G is 1.785 and the limit is
-1.715. Plain repeats and lines are never screened.
+**Screening sometimes drops a good repeat,** which makes intervals somewhat too narrow, so say in
+your report what was left out. On a fine display that happens to about one set in twenty. On a
+coarse one it's far more common. With noise of 0.3 of a step and the true value on a step, it
+happens to 29% of sets of 20 and 56% of sets of 30. For example, twenty repeats of 5.00 and two of
+5.01 lose a 5.01.
 
-**These strays stay in:**
-- One whose G is within the limit, such as 44.17 in place of 44.97.
-- A second one, since the test is made once. Two in a small set can even hide each other, so that
-  both stay.
-- One whose fellow repeats count as all equal, since that may be just a display's last digit
-  flickering. That holds however far out it is, so 5, 5, 5 and 500 are all kept, and so are any two
-  repeats.
+## The two warnings
 
-**Repeats count as all equal** if their highest minus their lowest is at most 1e-11 of the largest
-of their absolute values. That allows for rounding, as in the net weights 65.1 − 60.1 and
-57.1 − 52.1. Only screening uses this rule, and it can be wrong both ways:
-- Real scatter beyond the eleventh digit counts as none. So a stray stays in among timestamps near
-  1800000000 that are within 0.018 of each other. Take off what they have in common first.
-- Rounding can count as scatter if the repeats came from numbers some 20,000 times their size or
-  more, as with a very heavy tare. A good repeat may then be left out, so round them first.
+A printed result or interval says so when there's a reason to distrust it.
 
-**The test drops a good repeat from about one set in twenty,** which makes intervals somewhat too
-narrow. So say in your report what was left out.
+```stet
+import lab/measured { reading }
 
-Screened repeats fail just as plain ones do, and keep their accuracy far from zero. 100,000 take
-under a fifth of a second.
+fn main() {
+  tilt = reading("tilt", 0.0, 0.1)
+  Console.print("{tilt.cos()}")  // 1 ± 0 (too curved to trust)
 
-## Calls
+  total = reading("offset", 0.03, 0.0001).plus(429_228_004_229_873)
+  Console.print("{total}")  // 429228004229873.00000 ± 0.00010 (digits lost to rounding)
+}
+```
 
-| To | Use |
-|-|-|
-| Make a measurement | `reading(name, value, uncertainty, degrees_of_freedom = none)`, `readings(name, values, uncertainty)`, `repeats(name, values)`, `exact(value)` |
-| Leave out a stray repeat | `screened_repeats(name, values)`, which has `reading` and `left_out` |
-| Fit a line, and read it | `line(name, xs, ys)`, `l.scatter`, `l.slope()`, `l.y_at(x)`, `l.x_at(y)` |
-| Combine it with another, or with a plain number | `plus`, `minus`, `times`, `divided_by`, `pow`, `hypot`, `atan2` |
-| Apply a function | `negated`, `abs`, `sqrt`, `cbrt`, `exp`, `ln`, `log2`, `log10`, `sin`, `cos`, `tan`, `asin`, `acos`, `atan`, `sinh`, `cosh`, `tanh`, `asinh`, `acosh`, `atanh` |
-| Combine a list | `sum(items)`, `mean(items)` |
-| Read a result | `m.value`, `m.uncertainty`, `m.sensitivity(name)`, `m.degrees_of_freedom()` |
-| Rank its sources | `m.breakdown()` |
-| Compare two results' errors | `a.correlation(b)`, `a.covariance(b)` |
-| Check the linear approximation | `m.is_too_curved(tolerance = 0.2)`, `m.linearity_error()` |
-| Check the floats behind it | `m.has_lost_digits()` |
-| Print it | `"{m}"`, `m.format(digits = 2)`, or `m.rounded(digits = 2)` for the separate parts |
-| Get its interval | `m.interval(coverage = 95)`, which has `low`, `high`, `half_width` and `k`, and prints in the same three ways |
+**Too curved to trust** means that the formula bends within the range of its readings' errors. The
+uncertainty comes from the formula's slopes, so it may then mislead.
 
-Angles are in radians. A call that has no answer fails with a `Problem`, such as
-`:division_by_zero`, `:outside_domain("ln")` or `:no_slope("sqrt")`.
+**Digits lost to rounding** means that rounding may have moved the value by more than its
+uncertainty, since a float holds only about 16 digits. It often helps to take a large offset off
+your numbers before they become floats.
 
-An operation takes a few microseconds, plus time in proportion to its operands' sources. So add up
-a long list with `sum`, which takes about a quarter of a second for 100,000 readings. A measurement
-takes about 2.8 KB, plus 16 bytes for each source.
+Both warnings are estimates, and have the limits that the last section gives.
 
-## Errors that cancel
+## Time and memory
 
-Rounding can leave a trace of an error that should cancel. So if a source acts through both operands
-of a step, and **what's left is under 1e-15 of the larger of the two effects, its sensitivity is 0.**
-With k = 6.53 ± 0.01, (4.81 k) / (7.35 k) has no uncertainty, no warning and no correlation, and k's
-share is 0. A larger remainder stays, as in 1.000000000001 k − k. The rule can be wrong both ways:
-- A real remainder that small is lost. With x = 30000000 ± 1, the hypot of x and 1, minus x, has no
-  uncertainty, and so no warning of the digits that it has lost.
-- A trace stays if it has grown past that size, as it can over many steps, or if the error cancels
-  in stages, as in 1.001 k − k − 0.001 k.
+An operation takes a few microseconds, plus time in proportion to its operands' sources. A
+measurement takes about 2.8 KB, plus 16 bytes for each source.
 
-## Formulas that curve too sharply
+Add up a long list with `sum`, which takes about a quarter of a second for 100,000 readings. That
+many repeats or points take about a tenth of a second or less, and under a fifth if they're
+screened.
 
-The uncertainty comes from a formula's slopes, which can mislead if it bends within the range of
-its readings' errors. So each formula is also worked out in 64 trials, with its readings off by up
-to 2.4 times their uncertainties. `linearity_error()` is the root mean square of how far those
-trials land from the linear prediction. A result is flagged, and says so when it's printed, if that
-is more than a fifth of its uncertainty or the formula has no value in some trial.
-
-This judges the whole formula, so fifty gentle steps can add up to a flag, and `x.exp().ln()` gets
-none. A curve counts however small it is beside the value, and small ones add up over any number of
-steps. But the flag is an estimate:
-- It misses what the trials don't land on, such as a pole or a jump beyond 2.4 uncertainties, or a
-  peak much narrower than the uncertainty.
-- It can miss a curve when floats run out of digits: if a step doesn't move the float that it's
-  given, as in the `sin` of 1e17 ± 1, or if the curve is left when far larger errors cancel.
-- It can miss a curve that the worst case of the trials' own rounding could explain. Each step that
-  isn't linear may hide about a hundred gaps between floats, or a few times its own curve if that's
-  less. That's usually under a millionth of the uncertainty.
-- It can take rounding for a curve when a formula's curves and uncertainty all cancel, as in
-  sin² + cos² of 10000 ± 0.00001.
-- With several sources it varies with their names, which set the order of the trials. For a product
-  of two readings that's within a half either way, in the 500 pairs that are tested.
-
-## Digits lost to rounding
-
-A float holds about 16 digits. If a result has some uncertainty, and rounding may have moved its
-value by more than that, `has_lost_digits()` is true and the printed text says so, after any
-warning about a curve. So 0.03 ± 0.0001 plus 429228004229873 prints as
-`429228004229873.00000 ± 0.00010 (digits lost to rounding)`.
-
-This judges the whole formula, from the numbers that were passed in. The warning stays when the
-large number is taken away again, and goes once the rounding is small beside a later uncertainty.
-Ordinary readings get none, even after thousands of steps.
-
-Each measurement carries 32 guesses at its rounding. In them, a number that's passed in is off by up
-to half the gap between floats, unless it's 0 or an `Int` up to 2^53. Arithmetic is off by what it
-really lost and up to half a gap more, and any other function by up to a whole gap. The warning
-comes if any guess is larger than the uncertainty.
-
-Many roundings average out in those guesses, but real ones may be in step with a formula's signs, as
-in the mean width of 10,000 pulses that are timed near 1800000000. So the warning also comes if the
-worst case is larger than the uncertainty. That's what arithmetic really lost, plus every other
-rounding times the size of the result's sensitivity to it. It's all an estimate:
-- A result with no uncertainty never has it. The `exp` of -800 ± 1 prints as `0 ± 0`.
-- It can miss a value that's off by up to about twice its uncertainty, and rarely more. The worst
-  case is exact for readings, but for plain numbers, functions and lines it's found by sampling,
-  which is within a factor of 2 about 98 times in 100, however many there are.
-- The worst case goes by slopes alone. So roundings that are in step can be missed if they land on
-  a flat point, as when a number that they've moved to 0 is squared.
-- It misses what the guesses don't land on, such as a peak that's narrower than the rounding, or the
-  pole of a logarithm or of `atanh`.
-- It misses rounding that's left when other rounding, some 1e16 times larger, cancels.
-- It can't see how a number was worked out before it was passed in. Two plain numbers that are the
-  same float count as one number, so one minus the other has no rounding.
-- It can warn of a value that's right, such as a reading of exactly 1e15 ± 0.01, or the `acos` of
-  exactly 1 plus 0 ± 1e-9, or a mean that's finer than its readings' floats, whose roundings did
-  average out. It often does when a formula's uncertainty is only the trace of an error that should
-  have canceled.
-- The warning never goes once rounding may have overflowed, or passed a pole of `divided_by`, `pow`
-  or `tan`, or may be all that separates a line's xs.
-- For repeats and lines it takes the worst case, in which every number is off by as much as the
-  largest may be. So it can warn of a right answer whose scatter is under about √n gaps.
+**Taking the mean from each of n readings costs time and memory in proportion to n²,** since every
+difference has all n sources. For 8,000 readings that's about 1 GB. If you only want their scatter,
+use `repeats`.
 
 ## What's proved
+
+The compiler proves the rules in this section for every input. The next section lists what's checked
+only by tests.
 
 The proofs cover operands that are a measurement, an `F64` or an `Int`. Most say what holds if a
 call gives an answer. **That it gives one, and that a worked-out uncertainty is the right size, is
@@ -304,40 +245,172 @@ only tested,** except where a rule here says so. No proof rules out a panic.
 
 ## What's only tested
 
-- The sizes of sensitivities, uncertainties, shares, correlations and covariances, and the value of
-  a `sum`. They're compared with finite differences, with textbook derivatives on both
-  sides of zero, with a plain model on generated formulas, with logarithms across the range of
+- The sizes of sensitivities, uncertainties, shares, correlations and covariances are tested, and so
+  is the value of a `sum`. They're compared with finite differences, with textbook derivatives on
+  both sides of zero, with a plain model on generated formulas, with logarithms across the range of
   floats, and with example H.2 of the Guide to the Expression of Uncertainty in Measurement.
-- That an error that cancels leaves no trace, in drawn formulas for each operation, and that a real
-  remainder stays.
-- That a call succeeds when it has an answer, when it fails with `:no_slope` or
-  `:out_of_range`, and that `atan2` refuses the origin.
-- That no call panics, which is tried with readings at the ends of the float range.
-- Which formulas are flagged. The linearity error of each operation is compared with plain
-  arithmetic in the same trials, and with calculus for curves too faint for floats to show.
-  Generated linear formulas are never flagged, at scales from 1e-297 to 1e297, and nor are some
-  identities, or a measurement minus itself. Two recurrences are followed for 2,000 steps, and
-  faint curves are added up during and after five long detours.
-- Which results have lost digits. Drawn formulas and long calculations are compared with 800-bit
-  arithmetic, and every function is given an operand whose rounding is known. Up to 2,000 roundings
-  of each kind are put in step with drawn weights. Ordinary readings get no warning from any
-  operation, or in thousands of steps.
-- That both warnings still come with 100,000 pulses and two million steps. That's slow/longest.stet,
-  which `stet test` doesn't run. `stet build slow/longest.stet -o tmp/longest` builds it.
-- The values and uncertainties of repeats and lines, and a line's scatter. They're compared with the
+- Drawn formulas for each operation show that an error that cancels leaves no trace. Other tests
+  show that a real remainder stays.
+- Tests check that a call succeeds when it has an answer, when it fails with `:no_slope` or
+  `:out_of_range`, and that `atan2` refuses the origin. They look for panics with readings at the
+  ends of the float range.
+- Which formulas are flagged as curved is only tested. The linearity error of each operation is
+  compared with plain arithmetic in the same trials, and with calculus for curves too faint for
+  floats to show. Generated linear formulas are never flagged, at scales from 1e-297 to 1e297, and
+  nor are some identities, or a measurement minus itself. Two recurrences are followed for 2,000
+  steps, and faint curves are added up during and after five long detours.
+- Which results have lost digits is only tested. Drawn formulas and long calculations are compared
+  with 800-bit arithmetic, and every function is given an operand whose rounding is known. Up to
+  2,000 roundings of each kind are put in step with drawn weights. Ordinary readings get no warning
+  from any operation, or in thousands of steps.
+- slow/longest.stet checks that both warnings still come with 100,000 pulses and two million steps.
+  `stet test` doesn't run it, and `stet build slow/longest.stet -o tmp/longest` builds it.
+- The values and uncertainties of repeats and lines, and a line's scatter, are compared with the
   textbook formulas at many scales and far from zero, and with example H.3 of the same Guide. Their
-  warning of lost digits is compared with the same data near zero.
-- That the order of repeats or points changes nothing, that equal repeats are exact, and that
-  100,000 take under a second.
-- Which screened repeat is left out, if any. That's compared with a plain model at many scales and
-  far from zero, and the limit with 50-digit arithmetic for counts from 3 to 2^48. Also that their
-  order changes nothing, that 100,000 take under a second, and that about one in twenty sets of
-  normally distributed repeats loses one.
-- The number of a result's degrees of freedom, which is compared with the plain formula, which
-  sources count as one, and that m plus m has exactly as many as m.
-- That k is right to a part in a million. It's compared with a table from 40-digit arithmetic, and
-  with the closed forms for 1, 2 and unlimited degrees of freedom.
-- How `readings` names a series, and when two printed numbers share an exponent.
+  warning of lost digits is compared with the same data near zero. Tests also check that their order
+  changes nothing, that equal repeats are exact, and that 100,000 take under a second.
+- Which screened repeat is left out, if any, is compared with a plain model at many scales and far
+  from zero. The limit is compared with 50-digit arithmetic for counts from 3 to 2^48. Tests also
+  check that the order changes nothing, that 100,000 take under a second, and how often a good set
+  loses a repeat, on a fine display and on a coarse one.
+- The number of a result's degrees of freedom is compared with the plain formula. Tests also check
+  which sources count as one, and that m plus m has exactly as many as m.
+- An interval's k is tested to a part in a million. It's compared with a table from 40-digit
+  arithmetic, and with the closed forms for 1, 2 and unlimited degrees of freedom.
+- Tests check how `readings` names a series, and when two printed numbers share an exponent.
 
-A negative or non-finite `tolerance`, or `digits` outside 1 to 17, is the caller's mistake. That's
-checked at run time, and panics.
+## Rules and limits
+
+You won't need this section for ordinary readings. It gives the exact rule behind each answer, and
+then says where that rule can mislead.
+
+### Repeats and lines
+
+The value of some repeats is their mean. Their uncertainty is their sample standard deviation over
+√n, with n − 1 degrees of freedom.
+
+A line is the ordinary least-squares one. Its `scatter` s is the root of the squared residuals' sum
+over n − 2. It has two independent sources, each with n − 2 degrees of freedom. "NAME level" is its
+height at the mean x, with uncertainty s / √n, and "NAME slope" has s / √Σ (x − mean x)². You may
+read it outside its points' range. A flat line's x fails as a division by zero.
+
+The order of repeats or points changes nothing, and data far from zero, such as timestamps, keep
+their accuracy. A source is known only by its name and numbers, so different data that come to the
+same numbers need different names. The repeats "t" of 1, 1 and 4, minus the repeats "t" of 0, 3 and
+3, print `0 ± 0`.
+
+### Degrees of freedom and intervals
+
+A reading may be given any finite number of degrees of freedom from 1 up. Otherwise they're
+unlimited, which is reported as `none`. A result has u⁴ / Σ (uᵢ⁴ / νᵢ). They're unlimited if no
+limited source contributes, or if that overflows.
+
+In that sum, "NAME level" and "NAME slope" count as one just if they have the same NAME and the same
+limited degrees of freedom, however they were made. So you can restore a calibration by entering
+those two as readings. Keep their names and degrees of freedom when you do, or they'll count as two,
+and the interval can be too narrow. Avoid such a pair of names for independent readings, which would
+get too few degrees of freedom, and too wide an interval.
+
+An interval reaches k uncertainties to each side, where k is Student's two-sided t at the result's
+degrees of freedom, or the normal factor if they're unlimited. Its coverage is a percentage from 50
+to 99.99. It prints with the result's own warnings, so the flag for a curve looks only 2.4
+uncertainties out, however wide the interval.
+
+### Screening
+
+Screened repeats go through Grubbs's test. The suspect is the repeat that's furthest from the mean,
+or in a tie, the highest. Its G is that distance over the sample standard deviation, where both the
+mean and the deviation are those of all n. It's left out if G is more than
+(n − 1) / √n × √(t² / (n − 2 + t²)), where t is Student's two-sided factor for n − 2 degrees of
+freedom at a coverage of 100 − 5/n percent, however large n is. In the example above, G is 1.785 and
+the limit is 1.715, and 44.17 in place of 44.97 would stay in. Screened repeats fail just as plain
+ones do, and keep their accuracy far from zero.
+
+The test is made once, so a second stray stays in. Two in a small set can even hide each other, so
+that both stay.
+
+A stray also stays in if its fellow repeats count as all equal, since it may be just a display's
+last digit flickering. That holds however far out it is, so 5, 5, 5 and 500 are all kept, and so are
+any two repeats. Repeats count as all equal if their highest minus their lowest is at most 1e-11 of
+the largest of their absolute values. That allows for rounding, as in the net weights 65.1 − 60.1
+and 57.1 − 52.1. Only screening uses this rule, and two kinds of data need preparing for it:
+- Take off what very large repeats have in common, since real scatter beyond the eleventh digit
+  counts as none. A stray stays in among timestamps near 1800000000 that are within 0.018 of each
+  other.
+- Round repeats that came from numbers some 20,000 times their size or more, as with a very heavy
+  tare. Their rounding can count as scatter, and a good repeat may then be left out.
+
+### Errors that cancel
+
+Rounding can leave a trace of an error that should cancel. So if a source acts through both operands
+of a step, and what's left is under 1e-15 of the larger of the two effects, its sensitivity is 0.
+With k = 6.53 ± 0.01, (4.81 k) / (7.35 k) has no uncertainty, no warning and no correlation, and k's
+share is 0. A larger remainder stays, as in 1.000000000001 k − k.
+
+The rule goes by size alone, so a real remainder that small is lost. With x = 30000000 ± 1, the
+hypot of x and 1, minus x, has no uncertainty, and so no warning of the digits that it has lost. For
+the same reason, a trace stays if it has grown past that size, as it can over many steps, or if the
+error cancels in stages, as in 1.001 k − k − 0.001 k.
+
+### The flag for a curve
+
+Each formula is also worked out in 64 trials, with its readings off by up to 2.4 times their
+uncertainties. `linearity_error()` is the root mean square of how far those trials land from the
+linear prediction. A result is flagged if that is more than a fifth of its uncertainty, or if the
+formula has no value in some trial.
+
+This judges the whole formula, so fifty gentle steps can add up to a flag, and `x.exp().ln()` gets
+none. A curve counts however small it is beside the value, and small ones add up over any number of
+steps. The flag's limits have two causes.
+
+**The trials are only a sample.** The flag misses what they don't land on, such as a pole or a jump
+beyond 2.4 uncertainties, or a peak much narrower than the uncertainty. With several sources, the
+trials depend on their names, and the flag can miss a jump that's inside 2.4 uncertainties too. The
+linearity error also varies with the names. For a product of two readings that's within a half
+either way, in the 500 pairs that are tested.
+
+**The trials are rounded too.** The flag can miss a curve that the worst case of their rounding
+could explain. Each step that isn't linear may hide about a hundred gaps between floats, or a few
+times its own curve if that's less, which is usually under a millionth of the uncertainty. It can
+also miss a curve if a step doesn't move the float that it's given, as in the `sin` of 1e17 ± 1, or
+if the curve is left when far larger errors cancel. And it can take rounding for a curve when a
+formula's curves and uncertainty all cancel, as in sin² + cos² of 10000 ± 0.00001.
+
+### The warning of lost digits
+
+`has_lost_digits()` is true if a result has some uncertainty, and rounding may have moved its value
+by more than that. The printed warning comes after any about a curve. A result with no uncertainty
+never has it, so the `exp` of -800 ± 1 prints as `0 ± 0`.
+
+This judges the whole formula, from the numbers that were passed in. The warning stays when a large
+number is added and taken away again, and goes once the rounding is small beside a later
+uncertainty. Ordinary readings get none, even after thousands of steps.
+
+Each measurement carries 32 guesses at its rounding. In them, a number that's passed in is off by up
+to half the gap between floats, unless it's 0 or an `Int` up to 2^53. Arithmetic is off by what it
+really lost and up to half a gap more, and any other function by up to a whole gap. The warning
+comes if any guess is larger than the uncertainty.
+
+Many roundings average out in those guesses, but real ones may be in step with a formula's signs, as
+in the mean width of 10,000 pulses that are timed near 1800000000. So the warning also comes if the
+worst case is larger than the uncertainty. That's what arithmetic really lost, plus every other
+rounding times the size of the result's sensitivity to it. The warning's limits have three causes.
+
+**It samples, so it can miss.** The worst case is exact for readings. For plain numbers, functions
+and lines it's sampled, and is within a factor of 2 about 98 times in 100, however many there are.
+So a value can be off by up to about twice its uncertainty with no warning, and rarely by more. The
+guesses miss what they don't land on, such as a peak that's narrower than the rounding, or the pole
+of a logarithm or of `atanh`. The worst case goes by slopes alone, so it can miss roundings that are
+in step and land on a flat point, as when a number that they've moved to 0 is squared.
+
+**It has only floats to go by.** It can't see how a number was worked out before it was passed in.
+Two plain numbers that are the same float count as one number, so one minus the other has no
+rounding. It also misses rounding that's left when other rounding, some 1e16 times larger, cancels.
+
+**It assumes the worst, so it can warn of a value that's right.** That happens to a reading of
+exactly 1e15 ± 0.01, to the `acos` of exactly 1 plus 0 ± 1e-9, and to a mean that's finer than its
+readings' floats, whose roundings did average out. It often happens when a formula's uncertainty is
+only the trace of an error that should have canceled. For repeats and lines, every number is taken
+to be off by as much as the largest may be, so a scatter under about √n gaps can bring it on. And
+the warning never goes once rounding may have overflowed, or passed a pole of `divided_by`, `pow` or
+`tan`, or may be all that separates a line's xs.
