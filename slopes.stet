@@ -1,7 +1,5 @@
 // An operation's derivatives, and how they carry a change from an operand to the result.
 
-import hint
-
 // An operation's derivative with respect to one operand. It's kept as a fraction because the
 // quotient may be out of range when the sensitivities aren't, as in 1 / exp(400). A run of 0 means
 // that there's no derivative.
@@ -25,9 +23,12 @@ pub inline fn Slope.carry(self, change: F64) -> F64 {
 
   ratio = change / @run
   if F64.smallest_normal() <= ratio.abs() <= F64.max_value() { return @rise * ratio }
+  @carry_by_exponents(change)
+}
 
-  // The product may be in range though the ratio isn't, so the exponents are added up separately.
-  hint.cold_path()
+// The product may be in range though the ratio isn't, so this adds up the exponents separately.
+// It's `simd` only to keep this rare case from being inlined, which slows a division by a tenth.
+simd fn Slope.carry_by_exponents(self, change: F64) -> F64 {
   (rise, rise_exponent) = @rise.frexp()
   (run, run_exponent) = @run.frexp()
   (fraction, exponent) = change.frexp()
